@@ -1,0 +1,3 @@
+module terminal/legacy
+
+go 1.23
