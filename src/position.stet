@@ -1,0 +1,19 @@
+// Places on board, and the floor space that they take.
+
+pub type Bay = Int where 1 <= it <= 999
+pub type Row = Int where 0 <= it <= 99
+pub type Tier = Int where 1 <= it <= 99
+
+pub const first_deck_tier = 80
+
+// A short (20-foot) box has an odd bay. A long (40-foot) box has an even one, and fills the odd
+// bays on both sides of that number.
+pub data Position { bay: Bay, row: Row, tier: Tier }
+
+pub Position is Shown {
+  fn text(self) -> Text { "{@bay.zero_pad(2)}{@row.zero_pad(2)}{@tier.zero_pad(2)}" }
+}
+
+pub fn Position.is_long(self) -> Bool { @bay % 2 == 0 }
+
+pub fn Position.is_on_deck(self) -> Bool { @tier >= first_deck_tier }
