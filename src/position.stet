@@ -17,3 +17,27 @@ pub Position is Shown {
 pub fn Position.is_long(self) -> Bool { @bay % 2 == 0 }
 
 pub fn Position.is_on_deck(self) -> Bool { @tier >= first_deck_tier }
+
+// The floor space of one short box, at any height. Its bay is odd.
+pub data Column { bay: Int, row: Int }
+
+// The first and last of the odd bays that a bay number stands for.
+pub fn fore_end(bay: Bay) -> Bay {
+  if bay % 2 == 0 { bay - 1 } else { bay }
+}
+
+pub fn aft_end(bay: Bay) -> Bay {
+  if bay % 2 == 0 { bay + 1 } else { bay }
+}
+
+pub spec fn Position.fills(self, column: Column) -> Bool {
+  column.row == @row and column.bay % 2 == 1 and @bay - 1 <= column.bay <= @bay + 1
+}
+
+pub fn Position.columns(self) -> List<Column> {
+  claim every column: Column { result.has(column) == @fills(column) }
+
+  fore = Column { bay: fore_end(@bay), row: @row }
+  aft = Column { bay: aft_end(@bay), row: @row }
+  if @is_long() { [fore, aft] } else { [fore] }
+}

@@ -1,0 +1,94 @@
+// What's on board. A Ship refuses a container that couldn't be where it's said to be.
+import ./position { Bay, Column, Position, Row, Tier }
+
+// The name of a container, a cover or a port. It's kept in capitals, so that cargo for "nlrtm"
+// can't be billed as a restow at "NLRTM".
+pub type Name = Text where is_name(it)
+
+fn is_name(text: Str) -> Bool {
+  text.size > 0 and text.bytes.all(byte => byte is 'A'..='Z' | '0'..='9' | '-' | '_')
+}
+
+pub fn read_name(text: Str) -> Name? { Name.of(text.upper_ascii()) }
+
+pub data Container { id: Name, position: Position, destination: Name }
+
+pub Container is Shown {
+  fn text(self) -> Text { "{@id} at {@position}" }
+}
+
+// A hatch cover closes the hold, and carries the deck stacks, in these bays and rows.
+pub data Cover { name: Name, first_bay: Bay, last_bay: Bay, rows: List<Row> }
+
+pub type Conflict =
+  | repeated(Name)
+  | same_place(Container, Container)
+  | staggered(Container, Container)
+
+pub Conflict is Shown {
+  fn text(self) -> Text {
+    match self {
+      :repeated(name) => "{name} is listed twice"
+      :same_place(added, other) => "{added} overlaps {other}"
+      :staggered(added, other) => "{added} and {other} are long boxes that don't line up"
+    }
+  }
+}
+
+pub type Ship {
+  pub readonly containers: List<Container> = [],
+  pub readonly covers: List<Cover> = [],
+  names: Set<Text> = Set(),
+  // These two hold indexes into `containers`. The Bool is true on deck.
+  occupants: Map<(Column, Tier), Size> = Map(),
+  long_boxes: Map<(Column, Bool), Size> = Map(),
+}
+  claim has_distinct_ids(@containers)
+  claim every container in @containers { @names.has(container.id) }
+
+pub spec fn has_distinct_ids(containers: [Container]) -> Bool {
+  every i in 0..containers.size {
+    every j in 0..i { containers[i].id != containers[j].id }
+  }
+}
+
+pub fn Ship.new() -> Ship { Ship {} }
+
+pub fn Ship.add_cover(edit self, take cover: Cover) {
+  if @names.has(cover.name) { fail Conflict.repeated(cover.name) }
+  @names.add(cover.name)
+  @covers.push(cover)
+}
+
+pub fn Ship.add_container(edit self, take container: Container) {
+  claim @containers == if succeeds { old @containers + [container] } else { old @containers }
+
+  if @names.has(container.id) { fail Conflict.repeated(container.id) }
+  if @misfit(container) is some(conflict) { fail conflict }
+
+  place = container.position
+  for column in place.columns() {
+    @occupants[(column, place.tier)] = @containers.size
+    if place.is_long() { @long_boxes[(column, place.is_on_deck())] = @containers.size }
+  }
+
+  @names.add(container.id)
+  @containers.push(container)
+}
+
+fn Ship.misfit(self, container: Container) -> Conflict? {
+  place = container.position
+  for column in place.columns() {
+    if @occupants.get((column, place.tier)) is some(index) {
+      return :same_place(container, @containers[index])
+    }
+
+    // A box stands on its corners, so one long box can't be stacked half over another.
+    if place.is_long() and @long_boxes.get((column, place.is_on_deck())) is some(index) {
+      other = @containers[index]
+      if other.position.bay != place.bay { return :staggered(container, other) }
+    }
+  }
+
+  none
+}

@@ -1,0 +1,33 @@
+fn box(id: Name, bay: Bay, tier: Tier) -> Container {
+  Container { id, position: Position { bay, row: 1, tier }, destination: "ON" }
+}
+
+expect read_name("nlRtm") == "NLRTM"
+expect read_name("") is none
+expect read_name("a b") is none
+
+test "a long box may rest across two short ones, but not share a place with either" {
+  var ship = Ship()
+  ship.add_container(box("SHORT", each(1, 3), 82))
+  expect ship.add_container(box("LONG", 2, 82)) fails :same_place(_, _)
+  ship.add_container(box("LONG", 2, 84))
+  expect ship.add_container(box("THIRD", each(1, 2, 3), 84)) fails :same_place(_, _)
+  expect ship.containers.size == 2
+}
+
+test "a name is used once" {
+  var ship = Ship()
+  cover = Cover { name: "H1", first_bay: 1, last_bay: 3, rows: [1] }
+  ship.add_cover(cover)
+  ship.add_container(box("A", 1, 82))
+  expect ship.add_cover(cover) fails :repeated("H1")
+  expect ship.add_container(box("A", 3, 82)) fails :repeated("A")
+}
+
+test "long boxes in a stack line up, though the deck needn't line up with the hold" {
+  var ship = Ship()
+  ship.add_container(box("A", 4, 2))
+  expect ship.add_container(box("B", each(2, 6), 4)) fails :staggered(_, _)
+  ship.add_container(box("B", 4, 4))
+  ship.add_container(box("C", 2, 82))
+}
