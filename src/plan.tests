@@ -1,0 +1,33 @@
+import ./position { Position }
+
+test "a plan has covers and boxes, among comments and blank lines" {
+  parsed = parse("\u{feff}# Bay 2\r\ncover h1 01-03 02,00\r\n\r\n\tbox  a1 0020082 nlrtm # reefer")
+  expect parsed.covers == [Cover { name: "H1", first_bay: 1, last_bay: 3, rows: [2, 0] }]
+  expect parsed.containers == [
+    Container { id: "A1", position: Position { bay: 2, row: 0, tier: 82 }, destination: "NLRTM" },
+  ]
+}
+
+expect parse("").containers.is_empty()
+expect parse("cover H 06 1").covers == [Cover { name: "H", first_bay: 6, last_bay: 6, rows: [1] }]
+
+test "a mistake is reported with its line" {
+  (line, reason) = each(
+    ("box B 010184", "expected 'box ID POSITION PORT' or 'cover NAME BAYS ROWS'"),
+    ("box B 1-1-84 ON", "a position is six or seven digits, for bay, row and tier"),
+    ("box B 010100 ON", "tiers are numbered from 01"),
+    ("box B 010184 O.N", "'O.N' may only have letters, digits, - and _"),
+    ("box a 010184 ON", "A is listed twice"),
+    ("box B 020182 ON", "B at 020182 overlaps A at 010182"),
+    ("cover H 03-01 01", "the bays 03-01 are in the wrong order"),
+    ("cover H 01- 01", "'' isn't a bay from 01 to 999"),
+    ("cover H 00 01", "'00' isn't a bay from 01 to 999"),
+    ("cover H 02 01,100", "'100' isn't a row from 00 to 99"),
+  )
+  _ = parse("box A 010182 ON\n\n{line}") catch e {
+    expect e == BadLine { number: 3, reason }
+    return
+  }
+
+  expect false
+}
