@@ -1,0 +1,150 @@
+// The new count, which follows mixed lengths and hatch covers.
+import ./piece { Piece, bottom_up }
+import ./position { Column }
+import ./ship { Container, Cover, Ship, has_distinct_ids }
+
+// Whether `upper` is anywhere over `lower`, even by half its length.
+pub spec fn is_over(upper: Piece, lower: Piece) -> Bool {
+  is_higher(upper, lower) and any column: Column { upper.fills(column) and lower.fills(column) }
+}
+
+pub spec fn is_higher(upper: Piece, lower: Piece) -> Bool {
+  claim result == (upper.height() > lower.height())
+
+  match (upper, lower) {
+    (:container(a), :container(b)) => a.position.tier > b.position.tier
+    (:container(a), :cover(_)) => a.position.tier >= 80
+    (:cover(_), :container(b)) => b.position.tier < 80
+    (:cover(_), :cover(_)) => false
+  }
+}
+
+// The rule: a piece is lifted if it leaves here, or is over something that's lifted.
+pub spec fn must_lift(ship: Ship, here: Str, upper: Piece) -> Bool {
+  decreases upper.height()
+
+  upper.leaves_at(here) or any lower: Piece {
+    lower.is_on(ship) and is_over(upper, lower) and must_lift(ship, here, lower)
+  }
+}
+
+// All that comes off a ship at one port, in the plan's order.
+pub data Lifts { cargo: List<Container>, restows: List<Container>, covers: List<Cover> }
+
+pub fn lifts(ship: Ship, here: Str) -> Lifts {
+  claim has_distinct_ids(result.restows)
+  claim every container in result.restows { container.destination != here }
+  claim every container: Container {
+    result.cargo.has(container)
+      == (ship.containers.has(container) and container.destination == here)
+  }
+
+  claim every container: Container {
+    result.restows.has(container)
+      == (ship.containers.has(container)
+        and container.destination != here
+        and must_lift(ship, here, :container(container)))
+  }
+
+  claim every cover: Cover {
+    result.covers.has(cover) == (ship.covers.has(cover) and must_lift(ship, here, :cover(cover)))
+  }
+
+  lowest = lowest_lifts(ship, here)
+  Lifts {
+    cargo: ship.containers.filter(container => container.destination == here),
+    restows: ship.containers.filter(container => {
+      container.destination != here and is_in_the_way(:container(container), lowest)
+    }),
+    covers: ship.covers.filter(cover => is_in_the_way(:cover(cover), lowest)),
+  }
+}
+
+// Returns the height of the lowest lift in each column that has one. Only lower pieces decide
+// whether a piece is lifted, so one pass from the bottom finds them all.
+fn lowest_lifts(ship: Ship, here: Str) -> Map<Column, Int> {
+  claim every upper: Piece {
+    must_lift(ship, here, upper) == (upper.leaves_at(here) or is_over_a_mark(upper, result))
+  }
+
+  pieces = bottom_up(ship)
+  var lowest = Map<Column, Int>()
+  for at, next in pieces {
+    invariant marks_only_lifts(ship, here, pieces[..at], lowest)
+    invariant marks_all_lifts(ship, here, pieces[..at], lowest)
+
+    proof marks_decide(ship, here, pieces[..at], lowest, next)
+    if next.leaves_at(here) or is_in_the_way(next, lowest) { mark_lifted(edit lowest, next) }
+  }
+
+  prove every upper: Piece {
+    must_lift(ship, here, upper) == (upper.leaves_at(here) or is_over_a_mark(upper, lowest))
+  } by {
+    marks_decide(ship, here, pieces, lowest, upper)
+  }
+
+  lowest
+}
+
+fn mark_lifted(edit lowest: Map<Column, Int>, lifted: Piece) {
+  claim every column: Column {
+    if lifted.fills(column) and not (old lowest).has(column) {
+      lowest.get(column) == lifted.height()
+    } else {
+      lowest.get(column) == (old lowest).get(column)
+    }
+  }
+
+  for column in lifted.columns() {
+    if not lowest.has(column) { lowest[column] = lifted.height() }
+  }
+}
+
+fn is_in_the_way(upper: Piece, lowest: Map<Column, Int>) -> Bool {
+  claim result == is_over_a_mark(upper, lowest)
+
+  upper.columns().any(column => lowest.get(column) is some(height) and height < upper.height())
+}
+
+spec fn is_over_a_mark(upper: Piece, lowest: Map<Column, Int>) -> Bool {
+  any column: Column {
+    upper.fills(column) and lowest.get(column) is some(height) and height < upper.height()
+  }
+}
+
+spec fn marks_only_lifts(ship: Ship, here: Str, done: [Piece], lowest: Map<Column, Int>) -> Bool {
+  every column: Column {
+    if lowest.get(column) is some(height) {
+      any lower in done {
+        lower.fills(column) and lower.height() == height and must_lift(ship, here, lower)
+      }
+    }
+  }
+}
+
+spec fn marks_all_lifts(ship: Ship, here: Str, done: [Piece], lowest: Map<Column, Int>) -> Bool {
+  every lower in done {
+    every column: Column {
+      if lower.fills(column) and must_lift(ship, here, lower) {
+        lowest.get(column) is some(height) and height <= lower.height()
+      }
+    }
+  }
+}
+
+// Once everything lower than a piece is done, the marks say whether it's lifted.
+proof fn marks_decide(
+  ship: Ship,
+  here: Str,
+  done: [Piece],
+  lowest: Map<Column, Int>,
+  upper: Piece,
+) {
+  require marks_only_lifts(ship, here, done, lowest), marks_all_lifts(ship, here, done, lowest)
+  require every lower in done { lower.is_on(ship) }
+  require every lower: Piece {
+    if lower.is_on(ship) and lower.height() < upper.height() { done.has(lower) }
+  }
+
+  claim must_lift(ship, here, upper) == (upper.leaves_at(here) or is_over_a_mark(upper, lowest))
+}

@@ -1,0 +1,84 @@
+// Anything that a crane can lift. The count treats containers and covers alike: each takes some
+// columns of floor space, at some height.
+import ./position { Column, aft_end, first_deck_tier, fore_end }
+import ./ship { Container, Cover, Ship }
+
+pub type Piece = container(Container) | cover(Cover)
+
+pub Piece is Shown {
+  fn text(self) -> Text {
+    match self {
+      :container(container) => "{container}"
+      :cover(cover) => "cover {cover.name}"
+    }
+  }
+}
+
+pub spec fn Piece.is_on(self, ship: Ship) -> Bool {
+  match self {
+    :container(container) => ship.containers.has(container)
+    :cover(cover) => ship.covers.has(cover)
+  }
+}
+
+pub fn Piece.leaves_at(self, here: Str) -> Bool {
+  self is :container(container) and container.destination == here
+}
+
+pub spec fn Piece.fills(self, column: Column) -> Bool {
+  match self {
+    :container(container) => container.position.fills(column)
+    :cover(cover) => spans(cover, column)
+  }
+}
+
+spec fn spans(cover: Cover, column: Column) -> Bool {
+  cover.rows.any(row => row == column.row)
+    and column.bay % 2 == 1
+    and cover.first_bay - 1 <= column.bay <= cover.last_bay + 1
+}
+
+pub fn Piece.columns(self) -> List<Column> {
+  claim every column: Column { result.has(column) == @fills(column) }
+
+  match self {
+    :container(container) => container.position.columns()
+    :cover(cover) => columns_under(cover)
+  }
+}
+
+fn columns_under(cover: Cover) -> List<Column> {
+  claim every column: Column { result.has(column) == spans(cover, column) }
+
+  var columns = List<Column>()
+  for bay in fore_end(cover.first_bay)..aft_end(cover.last_bay) + 1 {
+    invariant every column: Column {
+      columns.has(column) == (spans(cover, column) and column.bay < bay)
+    }
+
+    if bay % 2 == 1 { columns.append(cover.rows.map(row => Column { bay, row })) }
+  }
+
+  columns
+}
+
+// Tiers are doubled, to leave room for the covers between the hold and the deck.
+pub fn Piece.height(self) -> Int {
+  match self {
+    :container(container) => 2 * container.position.tier
+    :cover(_) => 2 * first_deck_tier - 1
+  }
+}
+
+// Everything on the ship, lowest first.
+pub fn bottom_up(ship: Ship) -> List<Piece> {
+  claim every piece: Piece { result.has(piece) == piece.is_on(ship) }
+  claim every i in 0..result.size {
+    every j in 0..i { result[j].height() <= result[i].height() }
+  }
+
+  var pieces = ship.containers.map(container => Piece.container(container))
+  pieces.append(ship.covers.map(cover => Piece.cover(cover)))
+  pieces.sort_by(piece => piece.height())
+  pieces
+}
