@@ -1,0 +1,46 @@
+import server/scenarios { CommandResult, run_command }
+
+const example: [u8] = embed "../examples/bay.plan"
+
+fn with_tool(scene: fn()) {
+  scenarios.run(main, autostart: false, files: [("bay.plan", example)], scene)
+}
+
+test "count lists the restows" with scenarios {
+  expected = """
+    NLRTM: 3 containers leaving, 1 hatch cover to lift
+    Restows: 4
+      PAPER at 020104
+      TOYS at 020182
+      SHOES at 020382
+      CHAIRS at 020284
+
+    """
+  with_tool(() => {
+    expect run_command("count bay.plan --port NLRTM") == CommandResult { stdout: expected }
+  })
+}
+
+test "cargo isn't billed because of how its port is capitalized" with scenarios {
+  with_tool(() => {
+    expect run_command("count - --port Nlrtm", input: "box A 010182 NLRTM\nbox B 010184 nlrtm")
+      == CommandResult {
+        stdout: "NLRTM: 2 containers leaving, 0 hatch covers to lift\nRestows: 0\n",
+      }
+  })
+}
+
+test "a bad plan exits with 1, and a missing one or a bad option with 2" with scenarios {
+  with_tool(() => {
+    expect run_command("count - --port X", input: "box A 010182 X\nbox B 020182 X")
+      == CommandResult {
+        exit_code: 1,
+        stderr: "restows: line 2: B at 020182 overlaps A at 010182\n",
+      }
+
+    expect run_command("count lost --port X")
+      == CommandResult { exit_code: 2, stderr: "restows: \"lost\": no such file or folder\n" }
+    expect run_command("count bay.plan").exit_code == 2
+    expect run_command("count bay.plan --port A,B").exit_code == 2
+  })
+}
