@@ -1,0 +1,35 @@
+// Generated ships for tests. They're crowded, so that things often overlap, and may be odd in any
+// way that a plan can be, with gaps in stacks, open holds and covers that share rows.
+import ./position { Position }
+import ./ship { Container, Cover, Ship }
+
+pub type SmallBay = Int where 1 <= it <= 6
+pub type SmallRow = Int where 0 <= it <= 2
+pub type SmallTier = Int where 77 <= it <= 83
+
+pub data SmallBox { bay: SmallBay, row: SmallRow, tier: SmallTier, is_leaving: Bool }
+pub data SmallCover { bays: (SmallBay, SmallBay), rows: List<SmallRow> }
+
+// Cargo leaves at HERE. A box that the ship refuses is left ashore.
+pub fn small_ship(boxes: [SmallBox], covers: [SmallCover]) -> Ship {
+  var ship = Ship()
+  for index, box in boxes {
+    ship.add_container(Container {
+      id: "B{index}",
+      position: Position { bay: box.bay, row: box.row, tier: box.tier },
+      destination: if box.is_leaving { "HERE" } else { "ON" },
+    }) catch _ {}
+  }
+
+  for index, cover in covers {
+    (a, b) = cover.bays
+    ship.add_cover(Cover {
+      name: "H{index}",
+      first_bay: min(a, b),
+      last_bay: max(a, b),
+      rows: cover.rows.map(row => row),
+    })
+  }
+
+  ship
+}
