@@ -45,6 +45,29 @@ pub type Ship {
 }
   claim has_distinct_ids(@containers)
   claim every container in @containers { @names.has(container.id) }
+  claim every a in @containers {
+    every b in @containers { not are_staggered(a.position, b.position) }
+  }
+  claim every container in @containers { is_indexed(container.position, @long_boxes, @containers) }
+
+spec fn are_staggered(a: Position, b: Position) -> Bool {
+  a.is_long() and b.bay == a.bay + 2 and a.row == b.row and a.is_on_deck() == b.is_on_deck()
+}
+
+// Each column of a long box leads to a box with the same bay.
+spec fn is_indexed(
+  place: Position,
+  long_boxes: Map<(Column, Bool), Size>,
+  containers: [Container],
+) -> Bool {
+  every column: Column {
+    if place.is_long() and place.fills(column) {
+      long_boxes.get((column, place.is_on_deck())) is some(index)
+        and index < containers.size
+        and containers[index].position.bay == place.bay
+    }
+  }
+}
 
 pub spec fn has_distinct_ids(containers: [Container]) -> Bool {
   every i in 0..containers.size {
@@ -67,13 +90,23 @@ pub fn Ship.add_container(edit self, take container: Container) {
   if @misfit(container) is some(conflict) { fail conflict }
 
   place = container.position
-  for column in place.columns() {
-    @occupants[(column, place.tier)] = @containers.size
-    if place.is_long() { @long_boxes[(column, place.is_on_deck())] = @containers.size }
-  }
+  for column in place.columns() { @occupants[(column, place.tier)] = @containers.size }
+  if place.is_long() { index_long_box(edit @long_boxes, place, @containers.size) }
 
   @names.add(container.id)
   @containers.push(container)
+}
+
+fn index_long_box(edit long_boxes: Map<(Column, Bool), Size>, place: Position, index: Size) {
+  claim every key: (Column, Bool) {
+    if place.fills(key.0) and key.1 == place.is_on_deck() {
+      long_boxes.get(key) == index
+    } else {
+      long_boxes.get(key) == (old long_boxes).get(key)
+    }
+  }
+
+  for column in place.columns() { long_boxes[(column, place.is_on_deck())] = index }
 }
 
 fn Ship.misfit(self, container: Container) -> Conflict? {

@@ -1,0 +1,104 @@
+// What follows from the rule in count.stet.
+import ./count { Lifts, is_over, lifts, must_lift }
+import ./piece { Piece }
+import ./position { Column, fore_end }
+import ./ship { Container, Ship }
+
+spec fn comes_off(found: Lifts, piece: Piece) -> Bool {
+  match piece {
+    :container(container) => found.cargo.has(container) or found.restows.has(container)
+    :cover(cover) => found.covers.has(cover)
+  }
+}
+
+// The crane never meets something that the count left on board.
+pub proof fn nothing_is_left_in_the_way(ship: Ship, here: Str, upper: Piece, lower: Piece) {
+  require upper.is_on(ship), is_over(upper, lower)
+
+  claim if comes_off(lifts(ship, here), lower) { comes_off(lifts(ship, here), upper) }
+}
+
+// The old count's rule. That the Go code follows it is tested in compare.tests.
+spec fn old_rule_bills(ship: Ship, here: Str, upper: Container) -> Bool {
+  upper.destination != here and is_straight_above_cargo(ship, here, upper)
+}
+
+spec fn is_straight_above_cargo(ship: Ship, here: Str, upper: Container) -> Bool {
+  any lower in ship.containers {
+    lower.destination == here and is_straight_above(upper, lower)
+  }
+}
+
+spec fn is_straight_above(upper: Container, lower: Container) -> Bool {
+  upper.position.bay == lower.position.bay
+    and upper.position.row == lower.position.row
+    and upper.position.tier > lower.position.tier
+}
+
+pub proof fn old_restows_are_still_billed(ship: Ship, here: Str, upper: Container) {
+  require ship.containers.has(upper), old_rule_bills(ship, here, upper)
+
+  claim lifts(ship, here).restows.has(upper)
+
+  straight_above_is_lifted(ship, here, upper)
+}
+
+spec fn opens_no_hatch(ship: Ship, here: Str) -> Bool {
+  every container in ship.containers {
+    if container.destination == here { container.position.is_on_deck() }
+  }
+}
+
+// On deck, no long box shares floor space with a short one.
+spec fn has_uniform_deck_stacks(ship: Ship) -> Bool {
+  every upper in ship.containers {
+    every lower in ship.containers {
+      if lower.position.is_on_deck() and is_over(:container(upper), :container(lower)) {
+        upper.position.is_long() == lower.position.is_long()
+      }
+    }
+  }
+}
+
+pub proof fn counts_agree_on_plain_decks(ship: Ship, here: Str, upper: Container) {
+  require opens_no_hatch(ship, here), has_uniform_deck_stacks(ship), ship.containers.has(upper)
+
+  claim lifts(ship, here).restows.has(upper) == old_rule_bills(ship, here, upper)
+
+  straight_above_is_lifted(ship, here, upper)
+  lifts_go_straight_up(ship, here, :container(upper))
+}
+
+proof fn straight_above_is_lifted(ship: Ship, here: Str, upper: Container) {
+  claim if is_straight_above_cargo(ship, here, upper) { must_lift(ship, here, :container(upper)) }
+
+  spec column = Column { bay: fore_end(upper.position.bay), row: upper.position.row }
+  prove every lower in ship.containers {
+    if lower.destination == here and is_straight_above(upper, lower) {
+      Piece.container(upper).fills(column)
+        and Piece.container(lower).fills(column)
+        and must_lift(ship, here, :container(lower))
+    }
+  }
+}
+
+proof fn lifts_go_straight_up(ship: Ship, here: Str, upper: Piece) {
+  require opens_no_hatch(ship, here), has_uniform_deck_stacks(ship)
+  decreases upper.height()
+
+  claim if upper.is_on(ship) and must_lift(ship, here, upper) { is_plain_lift(ship, here, upper) }
+
+  prove every lower: Piece {
+    if lower.is_on(ship) and is_over(upper, lower) and must_lift(ship, here, lower) {
+      is_plain_lift(ship, here, lower)
+    }
+  } by {
+    if is_over(upper, lower) { lifts_go_straight_up(ship, here, lower) }
+  }
+}
+
+spec fn is_plain_lift(ship: Ship, here: Str, lifted: Piece) -> Bool {
+  lifted is :container(container)
+    and container.position.is_on_deck()
+    and (container.destination == here or is_straight_above_cargo(ship, here, container))
+}
