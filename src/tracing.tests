@@ -1,0 +1,48 @@
+import ./plan
+import ./ship { Ship }
+import ./small_ships { SmallBox, SmallCover, small_ship }
+
+test "a deck box is traced through a cover and a long box" {
+  ship = plan.parse("cover H 03 01,03\nbox X 010102 HERE\nbox LONG 020104 ON\nbox DECK 030382 ON")
+  [cargo, long, deck] = ship.containers else panic("there are three")
+  expect Tracer(count.lifts(ship, "HERE")).routes(deck)
+    == [Route { via: [:cover(ship.covers[0]), :container(long)], cargo: [cargo] }]
+}
+
+// A restow blocks some cargo if it would have to be lifted for that cargo alone.
+fn blocks(ship: Ship, restow: Container, cargo: Container) -> Bool {
+  var alone = Ship()
+  for cover in ship.covers { alone.add_cover(cover) }
+  for container in ship.containers {
+    alone.add_container(Container { ..container, destination: container.id })
+  }
+
+  count.lifts(alone, cargo.id).restows.any(container => container.id == restow.id)
+}
+
+test "each restow is traced to all the cargo that it blocks, once, by real steps" (
+  boxes: [SmallBox; 24],
+  covers: List<SmallCover>,
+) {
+  ship = small_ship(boxes, covers)
+  lifts = count.lifts(ship, "HERE")
+  tracer = Tracer(lifts)
+  for restow in lifts.restows {
+    routes = tracer.routes(restow)
+    traced = routes.flat_map(route => route.cargo.map(cargo => cargo.id))
+    blocked = lifts.cargo.filter(cargo => blocks(ship, restow, cargo)).map(cargo => cargo.id)
+    expect not traced.is_empty()
+    expect traced.sorted() == blocked.sorted()
+    for route in routes { expect_real_steps(restow, route) }
+  }
+}
+
+fn expect_real_steps(restow: Container, route: Route) {
+  for cargo in route.cargo {
+    steps = [Piece.container(restow)] + route.via + [Piece.container(cargo)]
+    for at in 1..steps.size {
+      expect steps[at - 1].height() > steps[at].height()
+      expect steps[at - 1].columns().any(column => steps[at].columns().has(column))
+    }
+  }
+}
