@@ -1,6 +1,7 @@
 import cli
 import io
 import system
+import ./compare
 import ./count
 import ./plan
 import ./report
@@ -8,7 +9,8 @@ import ./ship { Name, Ship }
 
 // Counts the containers that have to be lifted aside to unload a ship.
 type Command =
-  | count(Call)  // list the restows to bill
+  | count(Call)            // list the restows to bill
+  | compare(Call, Detail)  // run the old and new counts, and trace each extra lift
 
 // A ship's call at a port.
 data Call {
@@ -16,7 +18,12 @@ data Call {
   here: PortName,        // the port where the ship is unloading
 }
 
+data Detail {
+  names_all: Bool,  // name all the cargo in a trace, and not just the first few
+}
+
 Command is cli.Cli
+Detail is cli.Cli { names_all as "--all" }
 Call is cli.Cli { plan as "PLAN", here as "--port PORT" }
 
 type PortName = Text where ship.read_name(it) is not none, "may only have letters, digits, - and _"
@@ -33,6 +40,11 @@ fn run(command: Command) {
     :count(call) => {
       here = call.port_name()
       io.write_stdout(report.bill(count.lifts(call.read_ship(), here), here))
+    }
+    :compare(call, detail) => {
+      here = call.port_name()
+      compared = compare.both_counts(call.read_ship(), here)
+      io.write_stdout(report.comparison(compared, here, detail.names_all))
     }
   }
 }

@@ -44,3 +44,30 @@ test "a bad plan exits with 1, and a missing one or a bad option with 2" with sc
     expect run_command("count bay.plan --port A,B").exit_code == 2
   })
 }
+
+test "compare traces each extra lift" with scenarios {
+  expected = """
+    NLRTM: 3 containers leaving, 1 hatch cover to lift
+    Old count: 2
+    New count: 4
+    Extra lifts: 2
+      SHOES at 020382
+        is over cover STARBOARD, which is over COFFEE at 020102
+      CHAIRS at 020284
+        is over TEA at 010282, RICE at 030282
+
+    """
+  with_tool(() => {
+    expect run_command("compare bay.plan --port NLRTM") == CommandResult { stdout: expected }
+  })
+}
+
+test "a long list of cargo is cut short, except with --all" with scenarios {
+  input = "box A 010182 X\nbox B 010184 X\nbox C 030182 X\nbox D 030184 X\nbox LONG 020186 ON"
+  start = "is over A at 010182, B at 010184, C at 030182"
+  with_tool(() => {
+    expect run_command("compare - --port X", input: input).stdout.ends_with("{start} and 1 more\n")
+    expect run_command("compare - --port X --all", input: input).stdout
+      .ends_with("{start}, D at 030184\n")
+  })
+}

@@ -1,5 +1,10 @@
 // The text that the commands print.
+import ./compare { Comparison }
 import ./count { Lifts }
+import ./tracing { Route, Tracer }
+
+// A cover can be over dozens of containers, which would be repeated for each box on it.
+const cargo_per_line = 3
 
 pub fn bill(lifts: Lifts, here: Str) -> Text {
   var text = heading(lifts, here) + "Restows: {lifts.restows.size.with_commas()}\n"
@@ -11,4 +16,29 @@ fn heading(lifts: Lifts, here: Str) -> Text {
   cargo = lifts.cargo.size.with_noun("container")
   covers = lifts.covers.size.with_noun("hatch cover")
   "{here}: {cargo} leaving, {covers} to lift\n"
+}
+
+pub fn comparison(compared: Comparison, here: Str, names_all: Bool) -> Text {
+  var text = heading(compared.lifts, here)
+  text.add("Old count: {compared.old_count.with_commas()}\n")
+  text.add("New count: {compared.lifts.restows.size.with_commas()}\n")
+  text.add("Extra lifts: {compared.extra.size.with_commas()}\n")
+
+  tracer = Tracer(compared.lifts)
+  for container in compared.extra {
+    text.add("  {container}\n")
+    for route in tracer.routes(container) { text.add("    {describe(route, names_all)}\n") }
+  }
+
+  text
+}
+
+fn describe(route: Route, names_all: Bool) -> Text {
+  var text = "is over "
+  for step in route.via { text.add("{step}, which is over ") }
+
+  named = route.cargo.first_items(if names_all { route.cargo.size } else { cargo_per_line })
+  text.add(named.map(container => "{container}").join(", "))
+  if named.size < route.cargo.size { text.add(" and {route.cargo.size - named.size} more") }
+  text
 }
