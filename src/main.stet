@@ -3,6 +3,7 @@ import io
 import system
 import ./compare
 import ./count
+import ./made_up { Design }
 import ./plan
 import ./report
 import ./ship { Name, Ship }
@@ -11,6 +12,7 @@ import ./ship { Name, Ship }
 type Command =
   | count(Call)            // list the restows to bill
   | compare(Call, Detail)  // run the old and new counts, and trace each extra lift
+  | make(Shipyard)         // print the plan of a made-up ship, whose first port is NLRTM
 
 // A ship's call at a port.
 data Call {
@@ -22,7 +24,16 @@ data Detail {
   names_all: Bool,  // name all the cargo in a trace, and not just the first few
 }
 
+data Shipyard {
+  seed: u32 = 1,               // the same seed makes the same ship
+  bays: made_up.LongBays = 6,  // its length, in 40-foot bays
+  rows: made_up.Rows = 8,      // its width
+  tiers: made_up.Tiers = 4,    // the tallest stack, in the hold and again on deck
+  is_plain: Bool,              // mix no lengths in a stack, and put nothing for NLRTM in the holds
+}
+
 Command is cli.Cli
+Shipyard is cli.Cli { is_plain as "--plain" }
 Detail is cli.Cli { names_all as "--all" }
 Call is cli.Cli { plan as "PLAN", here as "--port PORT" }
 
@@ -33,6 +44,10 @@ fn Call.port_name(self) -> Name { ship.read_name(@here) else panic("a PortName i
 fn Call.read_ship(self) -> Ship {
   // A stray byte does no harm in a comment, and anywhere else its line is refused.
   plan.parse(io.reader_or_stdin(@plan.path()).read_all().utf8_lossy())
+}
+
+fn Shipyard.design(self) -> Design {
+  Design { bays: @bays, rows: @rows, tiers: @tiers, is_plain: @is_plain }
 }
 
 fn run(command: Command) {
@@ -46,6 +61,7 @@ fn run(command: Command) {
       compared = compare.both_counts(call.read_ship(), here)
       io.write_stdout(report.comparison(compared, here, detail.names_all))
     }
+    :make(yard) => io.write_stdout(plan.format(made_up.make_ship(yard.design(), yard.seed)))
   }
 }
 

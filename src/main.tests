@@ -71,3 +71,12 @@ test "a long list of cargo is cut short, except with --all" with scenarios {
       .ends_with("{start}, D at 030184\n")
   })
 }
+
+test "a made-up plan can be compared" with scenarios {
+  with_tool(() => {
+    made = run_command("make --plain --seed 3")
+    compared = run_command("compare - --port NLRTM", input: made.stdout)
+    expect compared.stdout.ends_with("Extra lifts: 0\n")
+    expect not compared.stdout.contains("New count: 0")
+  })
+}

@@ -7,6 +7,21 @@ pub data BadLine { number: Int, reason: Text }
 
 type Mistake { reason: Text }
 
+pub fn format(on_board: Ship) -> Text {
+  var text = ""
+  for cover in on_board.covers {
+    bays = "{cover.first_bay.zero_pad(2)}-{cover.last_bay.zero_pad(2)}"
+    rows = cover.rows.map(row => row.zero_pad(2)).join(",")
+    text.add("cover {cover.name} {bays} {rows}\n")
+  }
+
+  for container in on_board.containers {
+    text.add("box {container.id} {container.position} {container.destination}\n")
+  }
+
+  text
+}
+
 pub fn parse(plan: Str) -> Ship {
   var on_board = Ship()
   for index, line in plan.trim_prefix("\u{feff}").lines() {

@@ -1,4 +1,5 @@
 import ./position { Position }
+import ./small_ships { SmallBox, SmallCover, small_ship }
 
 test "a plan has covers and boxes, among comments and blank lines" {
   parsed = parse("\u{feff}# Bay 2\r\ncover h1 01-03 02,00\r\n\r\n\tbox  a1 0020082 nlrtm # reefer")
@@ -30,4 +31,10 @@ test "a mistake is reported with its line" {
   }
 
   expect false
+}
+
+test "a plan reads back as it was written" (boxes: List<SmallBox>, covers: List<SmallCover>) {
+  written = small_ship(boxes, covers)
+  parsed = parse(format(written))
+  expect parsed.containers == written.containers and parsed.covers == written.covers
 }

@@ -19,6 +19,7 @@ pub Container is Shown {
 
 // A hatch cover closes the hold, and carries the deck stacks, in these bays and rows.
 pub data Cover { name: Name, first_bay: Bay, last_bay: Bay, rows: List<Row> }
+  where first_bay <= last_bay and rows.size > 0
 
 pub type Conflict =
   | repeated(Name)

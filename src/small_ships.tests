@@ -8,7 +8,7 @@ pub type SmallRow = Int where 0 <= it <= 2
 pub type SmallTier = Int where 77 <= it <= 83
 
 pub data SmallBox { bay: SmallBay, row: SmallRow, tier: SmallTier, is_leaving: Bool }
-pub data SmallCover { bays: (SmallBay, SmallBay), rows: List<SmallRow> }
+pub data SmallCover { bays: (SmallBay, SmallBay), rows: List<SmallRow> } where rows.size > 0
 
 // Cargo leaves at HERE. A box that the ship refuses is left ashore.
 pub fn small_ship(boxes: [SmallBox], covers: [SmallCover]) -> Ship {
