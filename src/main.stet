@@ -10,9 +10,10 @@ import ./ship { Name, Ship }
 
 // Counts the containers that have to be lifted aside to unload a ship.
 type Command =
-  | count(Call)            // list the restows to bill
-  | compare(Call, Detail)  // run the old and new counts, and trace each extra lift
-  | make(Shipyard)         // print the plan of a made-up ship, whose first port is NLRTM
+  | count(Call)                     // list the restows to bill
+  | compare(Call, Detail)           // run the old and new counts, and trace each extra lift
+  | make(Shipyard)                  // print the plan of a made-up ship, whose first port is NLRTM
+  | trial(Trial, Shipyard, Detail)  // compare the two counts on made-up ships
 
 // A ship's call at a port.
 data Call {
@@ -32,11 +33,18 @@ data Shipyard {
   is_plain: Bool,              // mix no lengths in a stack, and put nothing for NLRTM in the holds
 }
 
+data Trial {
+  ships: ShipCount = 10,  // how many ships, with seeds counting up from --seed
+  shows_traces: Bool,     // trace each ship's extra lifts too
+}
+
 Command is cli.Cli
+Trial is cli.Cli { shows_traces as "--trace" }
 Shipyard is cli.Cli { is_plain as "--plain" }
 Detail is cli.Cli { names_all as "--all" }
 Call is cli.Cli { plan as "PLAN", here as "--port PORT" }
 
+type ShipCount = u32 where it >= 1
 type PortName = Text where ship.read_name(it) is not none, "may only have letters, digits, - and _"
 
 fn Call.port_name(self) -> Name { ship.read_name(@here) else panic("a PortName is a name") }
@@ -48,6 +56,21 @@ fn Call.read_ship(self) -> Ship {
 
 fn Shipyard.design(self) -> Design {
   Design { bays: @bays, rows: @rows, tiers: @tiers, is_plain: @is_plain }
+}
+
+fn run_trial(trial: Trial, yard: Shipyard, detail: Detail) {
+  var tallies = List<report.Tally>()
+  for seed in Int(yard.seed)..Int(yard.seed) + trial.ships {
+    made = made_up.make_ship(yard.design(), seed)
+    compared = compare.both_counts(made, made_up.first_port)
+    tallies.push(report.Tally(seed, made.containers.size, compared))
+    if trial.shows_traces or detail.names_all {
+      traced = report.comparison(compared, made_up.first_port, detail.names_all)
+      io.write_stdout("Seed {seed} at {traced}\n")
+    }
+  }
+
+  io.write_stdout(report.trial(tallies))
 }
 
 fn run(command: Command) {
@@ -62,6 +85,7 @@ fn run(command: Command) {
       io.write_stdout(report.comparison(compared, here, detail.names_all))
     }
     :make(yard) => io.write_stdout(plan.format(made_up.make_ship(yard.design(), yard.seed)))
+    :trial(trial, yard, detail) => run_trial(trial, yard, detail)
   }
 }
 

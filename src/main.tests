@@ -80,3 +80,26 @@ test "a made-up plan can be compared" with scenarios {
     expect not compared.stdout.contains("New count: 0")
   })
 }
+
+test "trial tabulates the ships that make prints, and can trace them" with scenarios {
+  totals = """
+    Seed   On board  Leaving  Covers  Old  New  Extra
+    3           342       52       1    7   21     14
+    4           355       82       2    5   24     19
+    Total       697      134       3   12   45     33
+
+    """
+  with_tool(() => {
+    expect run_command("trial --seed 3 --ships 2") == CommandResult { stdout: totals }
+
+    var traces = ""
+    for seed in [3, 4] {
+      made = run_command("make --seed {seed}").stdout
+      compared = run_command("compare - --port NLRTM", input: made).stdout
+      traces.add("Seed {seed} at {compared}\n")
+    }
+
+    expect traces.contains("Old count: 7\nNew count: 21\nExtra lifts: 14\n")
+    expect run_command("trial --seed 3 --ships 2 --trace").stdout == traces + totals
+  })
+}

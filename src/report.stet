@@ -1,4 +1,5 @@
 // The text that the commands print.
+import unicode
 import ./compare { Comparison }
 import ./count { Lifts }
 import ./tracing { Route, Tracer }
@@ -41,4 +42,44 @@ fn describe(route: Route, names_all: Bool) -> Text {
   text.add(named.map(container => "{container}").join(", "))
   if named.size < route.cargo.size { text.add(" and {route.cargo.size - named.size} more") }
   text
+}
+
+// One ship's line in a trial.
+pub data Tally {
+  seed: Int,
+  on_board: Int,
+  leaving: Int,
+  covers: Int,
+  old_count: Int,
+  new_count: Int,
+}
+
+pub fn Tally.new(seed: Int, on_board: Int, compared: Comparison) -> Tally {
+  Tally {
+    seed,
+    on_board,
+    leaving: compared.lifts.cargo.size,
+    covers: compared.lifts.covers.size,
+    old_count: compared.old_count,
+    new_count: compared.lifts.restows.size,
+  }
+}
+
+pub fn trial(tallies: [Tally]) -> Text {
+  var rows: List<List<Text>> = [["Seed", "On board", "Leaving", "Covers", "Old", "New", "Extra"]]
+  for tally in tallies { rows.push(total_row("{tally.seed}", [tally])) }
+  rows.push(total_row("Total", tallies))
+  unicode.format_table(rows, [:left, :right, :right, :right, :right, :right, :right])
+}
+
+fn total_row(label: Str, tallies: [Tally]) -> List<Text> {
+  [
+    label,
+    tallies.sum(tally => tally.on_board).with_commas(),
+    tallies.sum(tally => tally.leaving).with_commas(),
+    tallies.sum(tally => tally.covers).with_commas(),
+    tallies.sum(tally => tally.old_count).with_commas(),
+    tallies.sum(tally => tally.new_count).with_commas(),
+    tallies.sum(tally => tally.new_count - tally.old_count).with_commas(),
+  ]
 }
