@@ -1,5 +1,5 @@
 // What follows from the rule in count.stet.
-import ./count { Lifts, is_over, lifts, must_lift }
+import ./count { Lifts, is_higher, is_over, lifts, must_lift }
 import ./piece { Piece }
 import ./position { Column, fore_end }
 import ./ship { Container, Ship }
@@ -16,6 +16,19 @@ pub proof fn nothing_is_left_in_the_way(ship: Ship, here: Str, upper: Piece, low
   require upper.is_on(ship), is_over(upper, lower)
 
   claim if comes_off(lifts(ship, here), lower) { comes_off(lifts(ship, here), upper) }
+}
+
+// Nobody is billed for a container unless some cargo leaves from a lower tier.
+pub proof fn no_restow_without_cargo_below(ship: Ship, here: Str, upper: Container) {
+  claim if lifts(ship, here).restows.has(upper) { has_cargo_below(ship, here, :container(upper)) }
+
+  lifts_start_at_cargo(ship, here, :container(upper))
+}
+
+spec fn has_cargo_below(ship: Ship, here: Str, upper: Piece) -> Bool {
+  any cargo in ship.containers {
+    cargo.destination == here and is_higher(upper, :container(cargo))
+  }
 }
 
 // The old count's rule. That the Go code follows it is tested in compare.tests.
@@ -67,6 +80,22 @@ pub proof fn counts_agree_on_plain_decks(ship: Ship, here: Str, upper: Container
 
   straight_above_is_lifted(ship, here, upper)
   lifts_go_straight_up(ship, here, :container(upper))
+}
+
+proof fn lifts_start_at_cargo(ship: Ship, here: Str, upper: Piece) {
+  decreases upper.height()
+
+  claim if must_lift(ship, here, upper) {
+    upper.leaves_at(here) or has_cargo_below(ship, here, upper)
+  }
+
+  prove every lower: Piece {
+    if lower.is_on(ship) and is_over(upper, lower) and must_lift(ship, here, lower) {
+      has_cargo_below(ship, here, upper)
+    }
+  } by {
+    if is_over(upper, lower) { lifts_start_at_cargo(ship, here, lower) }
+  }
 }
 
 proof fn straight_above_is_lifted(ship: Ship, here: Str, upper: Container) {
