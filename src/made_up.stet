@@ -102,5 +102,7 @@ fn Loader.load_box(edit self, place: Position, planned: Int) {
   }
 
   id = "C{(@ship.containers.size + 1).zero_pad(4)}"
+
+  // allow(slow-guard): an id has only a few characters.
   @ship.add_container(Container { id, position: place, destination: voyage[call] })
 }
