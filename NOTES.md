@@ -12,3 +12,14 @@
 4. Nobody pays for a needless lift: every restow can be traced down to cargo that leaves here.
 5. The old and new counts agree on deck stacks of equal-length boxes when no hatch needs opening.
 6. Whatever the old count billed, the new one bills too, so the extra lifts are the whole difference.
+
+## Other rules
+- Ids, cover names and ports have letters, digits, `-` and `_`. They're compared and printed in capitals.
+- A plan is refused at its first mistake, and nothing is counted. Mistakes include a repeated id or cover name, and two boxes in one place.
+- A plan is refused if two long boxes in one row overlap by half, as in bays 02 and 04, unless one is on deck and the other in the hold. They couldn't be stacked, and they would break rule 5.
+- A gap in a stack, an odd tier and a short box on a long one are all accepted. A box is in the way of all that's below it, even across a gap.
+- A hold that no cover closes is open, so its stacks carry straight on above the deck.
+- A stack may be on, or under, two covers. Lifting either clears the deck stack, and reaching the hold stack lifts both.
+- An even bay in a cover's range stands for both of its odd bays.
+- A port with no cargo on board isn't a mistake. It has 0 containers leaving and no restows.
+- A trace names each container of blocked cargo once, by a shortest route. In `trial`, `--all` implies `--trace`.
