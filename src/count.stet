@@ -70,7 +70,10 @@ fn lowest_lifts(ship: Ship, here: Str) -> Map<Column, Int> {
   pieces = bottom_up(ship)
   var lowest = Map<Column, Int>()
   for at, next in pieces {
+    // Each mark was made by a piece that must be lifted.
     invariant marks_only_lifts(ship, here, pieces[..at], lowest)
+
+    // Each such piece so far has a mark, at or below it, in all of its columns.
     invariant marks_all_lifts(ship, here, pieces[..at], lowest)
 
     proof marks_decide(ship, here, pieces[..at], lowest, next)
