@@ -1,7 +1,7 @@
 // The new count, which follows mixed lengths and hatch covers.
 import ./piece { Piece, bottom_up }
 import ./position { Column }
-import ./ship { Container, Cover, Ship, has_distinct_ids }
+import ./ship { Container, Cover, Ship, has_distinct_ids, has_distinct_names }
 
 // Whether `upper` is anywhere over `lower`, even by half its length.
 pub spec fn is_over(upper: Piece, lower: Piece) -> Bool {
@@ -32,7 +32,11 @@ pub spec fn must_lift(ship: Ship, here: Str, upper: Piece) -> Bool {
 pub data Lifts { cargo: List<Container>, restows: List<Container>, covers: List<Cover> }
 
 pub fn lifts(ship: Ship, here: Str) -> Lifts {
+  // The sizes of all three lists are printed, so none of them may have a repeat.
+  claim has_distinct_ids(result.cargo)
   claim has_distinct_ids(result.restows)
+  claim has_distinct_names(result.covers)
+
   claim every container in result.restows { container.destination != here }
   claim every container: Container {
     result.cargo.has(container)

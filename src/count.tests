@@ -58,3 +58,13 @@ test "the last bay, row and tiers" {
   expect billed("cover H 998 98,99; box X 9999979 HERE; box A 9979880 ON; box B 9989999 ON")
     == "A B"
 }
+
+test "a cover is lifted once, in any bay, however much cargo is under it" {
+  bay = each(2, 98, 102, 998)
+  found = lifts_for(
+    "cover H {bay} 01,03,01; box A {(bay - 1).zero_pad(2)}0102 HERE;"
+      + "box B {bay.zero_pad(2)}0104 HERE; box C {bay.zero_pad(2)}0302 HERE"
+  )
+  expect found.cargo.map(container => container.id) == ["A", "B", "C"]
+  expect found.covers.map(cover => cover.name) == ["H"]
+}

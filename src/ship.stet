@@ -45,7 +45,9 @@ pub type Ship {
   long_boxes: Map<(Column, Bool), Size> = Map(),
 }
   claim has_distinct_ids(@containers)
+  claim has_distinct_names(@covers)
   claim every container in @containers { @names.has(container.id) }
+  claim every cover in @covers { @names.has(cover.name) }
   claim every a in @containers {
     every b in @containers { not are_staggered(a.position, b.position) }
   }
@@ -76,9 +78,17 @@ pub spec fn has_distinct_ids(containers: [Container]) -> Bool {
   }
 }
 
+pub spec fn has_distinct_names(covers: [Cover]) -> Bool {
+  every i in 0..covers.size {
+    every j in 0..i { covers[i].name != covers[j].name }
+  }
+}
+
 pub fn Ship.new() -> Ship { Ship {} }
 
 pub fn Ship.add_cover(edit self, take cover: Cover) {
+  claim @covers == if succeeds { old @covers + [cover] } else { old @covers }
+
   if @names.has(cover.name) { fail Conflict.repeated(cover.name) }
   @names.add(cover.name)
   @covers.push(cover)
