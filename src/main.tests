@@ -103,3 +103,19 @@ test "trial tabulates the ships that make prints, and can trace them" with scena
     expect run_command("trial --seed 3 --ships 2 --trace").stdout == traces + totals
   })
 }
+
+test "trial --all traces in full, with or without --trace" with scenarios {
+  yard = "--seed 3 --tiers 9"  // This ship has a trace that's long enough to be cut short.
+  with_tool(() => {
+    totals = run_command("trial {yard} --ships 1").stdout
+    made = run_command("make {yard}").stdout
+    short = run_command("compare - --port NLRTM", input: made).stdout
+    full = run_command("compare - --port NLRTM --all", input: made).stdout
+    expect short.contains(" more\n") and not full.contains(" more\n")
+
+    for (options, traces) in [("--trace", short), ("--all", full), ("--trace --all", full)] {
+      expect run_command("trial {yard} --ships 1 {options}")
+        == CommandResult { stdout: "Seed 3 at {traces}\n{totals}" }
+    }
+  })
+}
