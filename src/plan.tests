@@ -19,6 +19,7 @@ test "a mistake is reported with its line" {
     ("box B 010100 ON", "tiers are numbered from 01"),
     ("box B 010184 O.N", "'O.N' may only have letters, digits, - and _"),
     ("box a 010184 ON", "A is listed twice"),
+    ("cover a 02 01", "A is listed twice"),
     ("box B 020182 ON", "B at 020182 overlaps A at 010182"),
     ("cover H 03-01 01", "the bays 03-01 are in the wrong order"),
     ("cover H 01- 01", "'' isn't a bay from 01 to 999"),
@@ -31,6 +32,11 @@ test "a mistake is reported with its line" {
   }
 
   expect false
+}
+
+expect parse("box A 020182 ON\nbox B 040184 ON") fails BadLine {
+  number: 2,
+  reason: "B at 040184 and A at 020182 are long boxes that don't line up",
 }
 
 test "a plan reads back as it was written" (boxes: List<SmallBox>, covers: List<SmallCover>) {

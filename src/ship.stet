@@ -46,15 +46,68 @@ pub type Ship {
 }
   claim has_distinct_ids(@containers)
   claim has_distinct_names(@covers)
-  claim every container in @containers { @names.has(container.id) }
-  claim every cover in @covers { @names.has(cover.name) }
+  claim every a in @containers {
+    every b in @containers { a == b or not overlap(a.position, b.position) }
+  }
   claim every a in @containers {
     every b in @containers { not are_staggered(a.position, b.position) }
   }
+
+  // The lookups have everything that's on board.
+  claim every container in @containers { @names.has(container.id) }
+  claim every cover in @covers { @names.has(cover.name) }
+  claim every container in @containers { is_occupied(container.position, @occupants) }
   claim every container in @containers { is_indexed(container.position, @long_boxes, @containers) }
+
+  // They have nothing else, so a good plan isn't refused.
+  claim every name in @names { is_taken(name, @containers, @covers) }
+  claim has_only_occupants(@occupants, @containers)
+  claim has_only_long_boxes(@long_boxes, @containers)
+
+spec fn overlap(a: Position, b: Position) -> Bool {
+  a.tier == b.tier and any column: Column { a.fills(column) and b.fills(column) }
+}
 
 spec fn are_staggered(a: Position, b: Position) -> Bool {
   a.is_long() and b.bay == a.bay + 2 and a.row == b.row and a.is_on_deck() == b.is_on_deck()
+}
+
+spec fn clash(a: Position, b: Position) -> Bool {
+  overlap(a, b) or are_staggered(a, b) or are_staggered(b, a)
+}
+
+spec fn is_taken(name: Str, containers: [Container], covers: [Cover]) -> Bool {
+  containers.any(container => container.id == name) or covers.any(cover => cover.name == name)
+}
+
+spec fn is_occupied(place: Position, occupants: Map<(Column, Tier), Size>) -> Bool {
+  every column: Column {
+    if place.fills(column) { occupants.has((column, place.tier)) }
+  }
+}
+
+spec fn has_only_occupants(occupants: Map<(Column, Tier), Size>, containers: [Container]) -> Bool {
+  every key: (Column, Tier) {
+    if occupants.get(key) is some(index) {
+      index < containers.size
+        and containers[index].position.fills(key.0)
+        and containers[index].position.tier == key.1
+    }
+  }
+}
+
+spec fn has_only_long_boxes(
+  long_boxes: Map<(Column, Bool), Size>,
+  containers: [Container],
+) -> Bool {
+  every key: (Column, Bool) {
+    if long_boxes.get(key) is some(index) {
+      index < containers.size
+        and containers[index].position.is_long()
+        and containers[index].position.fills(key.0)
+        and containers[index].position.is_on_deck() == key.1
+    }
+  }
 }
 
 // Each column of a long box leads to a box with the same bay.
@@ -88,6 +141,8 @@ pub fn Ship.new() -> Ship { Ship {} }
 
 pub fn Ship.add_cover(edit self, take cover: Cover) {
   claim @covers == if succeeds { old @covers + [cover] } else { old @covers }
+  claim @containers == old @containers
+  claim fails == is_taken(cover.name, old @containers, old @covers)
 
   if @names.has(cover.name) { fail Conflict.repeated(cover.name) }
   @names.add(cover.name)
@@ -96,16 +151,32 @@ pub fn Ship.add_cover(edit self, take cover: Cover) {
 
 pub fn Ship.add_container(edit self, take container: Container) {
   claim @containers == if succeeds { old @containers + [container] } else { old @containers }
+  claim @covers == old @covers
+  claim fails
+    == (is_taken(container.id, old @containers, old @covers)
+      or any other in old @containers { clash(container.position, other.position) })
 
   if @names.has(container.id) { fail Conflict.repeated(container.id) }
   if @misfit(container) is some(conflict) { fail conflict }
 
   place = container.position
-  for column in place.columns() { @occupants[(column, place.tier)] = @containers.size }
+  occupy(edit @occupants, place, @containers.size)
   if place.is_long() { index_long_box(edit @long_boxes, place, @containers.size) }
 
   @names.add(container.id)
   @containers.push(container)
+}
+
+fn occupy(edit occupants: Map<(Column, Tier), Size>, place: Position, index: Size) {
+  claim every key: (Column, Tier) {
+    if place.fills(key.0) and key.1 == place.tier {
+      occupants.get(key) == index
+    } else {
+      occupants.get(key) == (old occupants).get(key)
+    }
+  }
+
+  for column in place.columns() { occupants[(column, place.tier)] = index }
 }
 
 fn index_long_box(edit long_boxes: Map<(Column, Bool), Size>, place: Position, index: Size) {
@@ -121,6 +192,9 @@ fn index_long_box(edit long_boxes: Map<(Column, Bool), Size>, place: Position, i
 }
 
 fn Ship.misfit(self, container: Container) -> Conflict? {
+  claim (result is none)
+    == every other in @containers { not clash(container.position, other.position) }
+
   place = container.position
   for column in place.columns() {
     if @occupants.get((column, place.tier)) is some(index) {
