@@ -2,7 +2,7 @@
 import ./count { Lifts, is_higher, is_over, lifts, must_lift }
 import ./piece { Piece }
 import ./position { Column, fore_end }
-import ./ship { Container, Ship }
+import ./ship { Container, Cover, Ship }
 
 spec fn comes_off(found: Lifts, piece: Piece) -> Bool {
   match piece {
@@ -18,11 +18,43 @@ pub proof fn nothing_is_left_in_the_way(ship: Ship, here: Str, upper: Piece, low
   claim if comes_off(lifts(ship, here), lower) { comes_off(lifts(ship, here), upper) }
 }
 
-// Nobody is billed for a container unless some cargo leaves from a lower tier.
+// Nobody pays for a needless lift: a container that stays is billed just if it blocks some cargo.
+pub proof fn restows_block_cargo(ship: Ship, here: Str, upper: Container) {
+  claim lifts(ship, here).restows.has(upper)
+    == (ship.containers.has(upper)
+      and upper.destination != here
+      and blocks_cargo(ship, here, :container(upper)))
+
+  lifts_start_at_cargo(ship, here, :container(upper))
+}
+
+// This follows from the law above, but it would still catch a slip in `blocks`.
 pub proof fn no_restow_without_cargo_below(ship: Ship, here: Str, upper: Container) {
   claim if lifts(ship, here).restows.has(upper) { has_cargo_below(ship, here, :container(upper)) }
 
-  lifts_start_at_cargo(ship, here, :container(upper))
+  restows_block_cargo(ship, here, upper)
+}
+
+pub proof fn lifted_covers_block_cargo(ship: Ship, here: Str, cover: Cover) {
+  claim lifts(ship, here).covers.has(cover)
+    == (ship.covers.has(cover) and blocks_cargo(ship, here, :cover(cover)))
+
+  lifts_start_at_cargo(ship, here, :cover(cover))
+}
+
+// Whether `upper` is over `bottom`, or over something on board that blocks it.
+spec fn blocks(ship: Ship, upper: Piece, bottom: Container) -> Bool {
+  decreases upper.height()
+
+  claim if result { is_higher(upper, :container(bottom)) }
+
+  is_over(upper, :container(bottom)) or any lower: Piece {
+    lower.is_on(ship) and is_over(upper, lower) and blocks(ship, lower, bottom)
+  }
+}
+
+spec fn blocks_cargo(ship: Ship, here: Str, upper: Piece) -> Bool {
+  any cargo in ship.containers { cargo.destination == here and blocks(ship, upper, cargo) }
 }
 
 spec fn has_cargo_below(ship: Ship, here: Str, upper: Piece) -> Bool {
@@ -85,16 +117,14 @@ pub proof fn counts_agree_on_plain_decks(ship: Ship, here: Str, upper: Container
 proof fn lifts_start_at_cargo(ship: Ship, here: Str, upper: Piece) {
   decreases upper.height()
 
-  claim if must_lift(ship, here, upper) {
-    upper.leaves_at(here) or has_cargo_below(ship, here, upper)
-  }
+  claim must_lift(ship, here, upper) == (upper.leaves_at(here) or blocks_cargo(ship, here, upper))
 
   prove every lower: Piece {
-    if lower.is_on(ship) and is_over(upper, lower) and must_lift(ship, here, lower) {
-      has_cargo_below(ship, here, upper)
+    if is_over(upper, lower) {
+      must_lift(ship, here, lower) == (lower.leaves_at(here) or blocks_cargo(ship, here, lower))
     }
   } by {
-    if is_over(upper, lower) { lifts_start_at_cargo(ship, here, lower) }
+    lifts_start_at_cargo(ship, here, lower)
   }
 }
 
