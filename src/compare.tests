@@ -51,3 +51,52 @@ test "both agree on deck stacks of equal-length boxes when no hatch needs openin
   expect old_restows(ship, "HERE")
     == count.lifts(ship, "HERE").restows.map(container => container.id)
 }
+
+test "both agree on a plain stack, while its neighbors mix lengths and open a hatch" {
+  ship = plan.parse("""
+    cover SHUT 02 01,03
+    box HOLD 010102 ON
+    box X 020182 HERE
+    box PLAIN 020184 ON
+    box Y 010382 HERE
+    box MIXED 020384 ON
+    cover OPEN 02 02,04
+    box Z 020202 HERE
+    box CARRIED 020482 ON
+    """)
+  compared = both_counts(ship, "HERE")
+  expect old_restows(ship, "HERE") == ["PLAIN"]
+  expect compared.lifts.restows.map(container => container.id) == ["PLAIN", "MIXED", "CARRIED"]
+  expect compared.extra.map(container => container.id) == ["MIXED", "CARRIED"]
+}
+
+test "an extra lift on deck is over a box of another length, or a cover that's lifted" (
+  boxes: [SmallBox; 12],
+) {
+  ship = small_ship(boxes, [
+    SmallCover { bays: (1, 3), rows: [0, 1] },
+    SmallCover { bays: (1, 3), rows: [2] },
+    SmallCover { bays: (5, 6), rows: [0] },
+    SmallCover { bays: (5, 6), rows: [1, 2] },
+  ])
+  compared = both_counts(ship, "HERE")
+  for place in compared.extra.map(container => container.position) {
+    if place.tier < 80 { continue }
+    is_mixed = ship.containers.any(lower => {
+      lower.position.row == place.row
+        and (lower.position.bay - place.bay).abs() == 1
+        and 80 <= lower.position.tier < place.tier
+    })
+
+    is_opened = compared.lifts.covers.any(cover => {
+      cover.rows.has(place.row) and cover.first_bay - 1 <= place.bay <= cover.last_bay + 1
+    })
+
+    expect is_mixed or is_opened
+  }
+}
+
+test "with no cover, a deck stack is in the way of a hold that doesn't line up with it" {
+  ship = plan.parse("box X {each("010102", "040102")} HERE\nbox DECK 020182 ON")
+  expect both_counts(ship, "HERE").extra.map(container => container.id) == ["DECK"]
+}

@@ -114,6 +114,79 @@ pub proof fn counts_agree_on_plain_decks(ship: Ship, here: Str, upper: Container
   lifts_go_straight_up(ship, here, :container(upper))
 }
 
+// It's on deck, and so far as the deck goes, all that's under it has the same length.
+spec fn is_on_uniform_stack(ship: Ship, upper: Container) -> Bool {
+  upper.position.is_on_deck() and every lower in ship.containers {
+    if lower.position.is_on_deck() and is_over(:container(upper), :container(lower)) {
+      upper.position.is_long() == lower.position.is_long()
+    }
+  }
+}
+
+// No cover under it is lifted. Where there's no cover, nothing comes up from the hold.
+spec fn is_on_shut_hatch(ship: Ship, found: Lifts, upper: Container) -> Bool {
+  every column: Column {
+    if upper.position.fills(column) { stays_shut(ship, found, column) }
+  }
+}
+
+spec fn stays_shut(ship: Ship, found: Lifts, column: Column) -> Bool {
+  if any cover in ship.covers { Piece.cover(cover).fills(column) } {
+    every cover in found.covers { not Piece.cover(cover).fills(column) }
+  } else {
+    every box in ship.containers {
+      if box.position.fills(column) and comes_off(found, :container(box)) {
+        box.position.is_on_deck()
+      }
+    }
+  }
+}
+
+// This is about one stack. The others may mix lengths, and their hatches may open.
+pub proof fn counts_agree_on_a_plain_stack(ship: Ship, here: Str, upper: Container) {
+  require ship.containers.has(upper), is_on_uniform_stack(ship, upper)
+  require is_on_shut_hatch(ship, lifts(ship, here), upper)
+
+  claim lifts(ship, here).restows.has(upper) == old_rule_bills(ship, here, upper)
+
+  straight_above_is_lifted(ship, here, upper)
+  shut_hatch_is_undisturbed(ship, here, upper)
+  stack_is_lifted_straight_up(ship, here, upper)
+}
+
+spec fn is_deck_box(piece: Piece) -> Bool { piece is :container(box) and box.position.is_on_deck() }
+
+spec fn has_only_deck_lifts_below(ship: Ship, here: Str, upper: Container) -> Bool {
+  every lower: Piece {
+    if lower.is_on(ship) and is_over(:container(upper), lower) and must_lift(ship, here, lower) {
+      is_deck_box(lower)
+    }
+  }
+}
+
+proof fn shut_hatch_is_undisturbed(ship: Ship, here: Str, upper: Container) {
+  require is_on_shut_hatch(ship, lifts(ship, here), upper)
+
+  claim has_only_deck_lifts_below(ship, here, upper)
+}
+
+proof fn stack_is_lifted_straight_up(ship: Ship, here: Str, upper: Container) {
+  require ship.containers.has(upper), is_on_uniform_stack(ship, upper)
+  require has_only_deck_lifts_below(ship, here, upper)
+  decreases upper.position.tier
+
+  claim if must_lift(ship, here, :container(upper)) { is_plain_lift(ship, here, :container(upper)) }
+
+  prove every lower in ship.containers {
+    if is_over(:container(upper), :container(lower)) and must_lift(ship, here, :container(lower)) {
+      is_straight_above_cargo(ship, here, upper)
+    }
+  } by {
+    prove is_straight_above(upper, lower)
+    stack_is_lifted_straight_up(ship, here, lower)
+  }
+}
+
 proof fn lifts_start_at_cargo(ship: Ship, here: Str, upper: Piece) {
   decreases upper.height()
 
