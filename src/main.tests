@@ -62,6 +62,31 @@ test "compare traces each extra lift" with scenarios {
   })
 }
 
+test "a trace has a line for each route, which names every step" with scenarios {
+  input = """
+    cover H 03 01,03
+    box DEEP 010102 X
+    box LONG 020104 ON
+    box NEAR 010382 X
+    box DECK 020384 ON
+    """
+  expected = """
+    X: 2 containers leaving, 1 hatch cover to lift
+    Old count: 0
+    New count: 2
+    Extra lifts: 2
+      LONG at 020104
+        is over DEEP at 010102
+      DECK at 020384
+        is over NEAR at 010382
+        is over cover H, which is over LONG at 020104, which is over DEEP at 010102
+
+    """
+  with_tool(() => {
+    expect run_command("compare - --port X", input: input) == CommandResult { stdout: expected }
+  })
+}
+
 test "a long list of cargo is cut short, except with --all" with scenarios {
   input = "box A 010182 X\nbox B 010184 X\nbox C 030182 X\nbox D 030184 X\nbox LONG 020186 ON"
   start = "is over A at 010182, B at 010184, C at 030182"

@@ -9,6 +9,20 @@ test "a deck box is traced through a cover and a long box" {
     == [Route { via: [:cover(ship.covers[0]), :container(long)], cargo: [cargo] }]
 }
 
+test "a box on two covers is traced through the one that's straight over the cargo" {
+  (place, nearest) = each(("010102", 0), ("030102", 1))
+  ship = plan.parse("""
+    cover FORE 01 01,03
+    cover AFT 03 01,03
+    box X {place} HERE
+    box LONG 020104 ON
+    box DECK 020382 ON
+    """)
+  [cargo, _, deck] = ship.containers else panic("there are three")
+  expect Tracer(count.lifts(ship, "HERE")).routes(deck)
+    == [Route { via: [:cover(ship.covers[nearest])], cargo: [cargo] }]
+}
+
 // A restow blocks some cargo if it would have to be lifted for that cargo alone.
 fn blocks(ship: Ship, restow: Container, cargo: Container) -> Bool {
   var alone = Ship()
@@ -20,7 +34,7 @@ fn blocks(ship: Ship, restow: Container, cargo: Container) -> Bool {
   count.lifts(alone, cargo.id).restows.any(container => container.id == restow.id)
 }
 
-test "each restow is traced to all the cargo that it blocks, once, by real steps" (
+test "each restow is traced to all the cargo that it blocks, once, by the fewest real steps" (
   boxes: [SmallBox; 24],
   covers: List<SmallCover>,
 ) {
@@ -33,7 +47,10 @@ test "each restow is traced to all the cargo that it blocks, once, by real steps
     blocked = lifts.cargo.filter(cargo => blocks(ship, restow, cargo)).map(cargo => cargo.id)
     expect not traced.is_empty()
     expect traced.sorted() == blocked.sorted()
-    for route in routes { expect_real_steps(restow, route) }
+    for route in routes {
+      expect_real_steps(restow, route)
+      expect_no_shortcut(ship, restow, route)
+    }
   }
 }
 
@@ -44,5 +61,16 @@ fn expect_real_steps(restow: Container, route: Route) {
       expect steps[at - 1].height() > steps[at].height()
       expect steps[at - 1].columns().any(column => steps[at].columns().has(column))
     }
+  }
+}
+
+fn expect_no_shortcut(ship: Ship, restow: Container, route: Route) {
+  var reached: List<Piece> = [:container(restow)]
+  for _ in route.via {
+    reached = piece.bottom_up(ship).filter(lower => reached.any(upper => {
+      upper.height() > lower.height() and upper.columns().any(column => lower.columns().has(column))
+    }))
+
+    expect not route.cargo.any(cargo => reached.has(:container(cargo)))
   }
 }
