@@ -31,6 +31,13 @@ pub spec fn must_lift(ship: Ship, here: Str, upper: Piece) -> Bool {
 // All that comes off a ship at one port, in the plan's order.
 pub data Lifts { cargo: List<Container>, restows: List<Container>, covers: List<Cover> }
 
+pub spec fn comes_off(found: Lifts, piece: Piece) -> Bool {
+  match piece {
+    :container(container) => found.cargo.has(container) or found.restows.has(container)
+    :cover(cover) => found.covers.has(cover)
+  }
+}
+
 pub fn lifts(ship: Ship, here: Str) -> Lifts {
   // The sizes of all three lists are printed, so none of them may have a repeat.
   claim has_distinct_ids(result.cargo)

@@ -1,15 +1,8 @@
 // What follows from the rule in count.stet.
-import ./count { Lifts, is_higher, is_over, lifts, must_lift }
+import ./count { Lifts, comes_off, is_higher, is_over, lifts, must_lift }
 import ./piece { Piece }
 import ./position { Column, fore_end }
 import ./ship { Container, Cover, Ship }
-
-spec fn comes_off(found: Lifts, piece: Piece) -> Bool {
-  match piece {
-    :container(container) => found.cargo.has(container) or found.restows.has(container)
-    :cover(cover) => found.covers.has(cover)
-  }
-}
 
 // The crane never meets something that the count left on board.
 pub proof fn nothing_is_left_in_the_way(ship: Ship, here: Str, upper: Piece, lower: Piece) {

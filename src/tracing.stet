@@ -1,5 +1,5 @@
 // Follows a restow down to the cargo that it blocks.
-import ./count { Lifts }
+import ./count { Lifts, comes_off, is_over }
 import ./piece { Piece }
 import ./position { Column }
 import ./ship { Container }
@@ -8,38 +8,94 @@ import ./ship { Container }
 // all of `cargo`. If `via` is empty, the restow is over the cargo itself.
 pub data Route { via: List<Piece>, cargo: List<Container> }
 
+// Whether `top` is over the first piece in `via`, and so on down to `bottom`.
+pub spec fn leads_down(top: Container, via: [Piece], bottom: Piece) -> Bool {
+  last = via.last() else return is_over(:container(top), bottom)
+  is_over(last, bottom) and leads_down(top, via[..via.size - 1], last)
+}
+
 pub type Tracer {
+  pub readonly lifts: ProofOnly<Lifts>,
   lifted: List<Piece>,  // The cargo comes first.
   cargo_count: Size,
   by_column: Map<Column, List<Size>>,  // Indexes into `lifted`.
 }
+  claim every piece: Piece { @lifted.has(piece) == comes_off(@lifts, piece) }
+  claim @cargo_count == @lifts.cargo.size and @cargo_count <= @lifted.size
+  claim every index in 0..@cargo_count { @lifted[index] == :container(@lifts.cargo[index]) }
+  claim is_index_of(@by_column, @lifted)
+
+spec fn is_index_of(by_column: Map<Column, List<Size>>, pieces: [Piece]) -> Bool {
+  every column: Column {
+    every index: Size {
+      is_listed(by_column, column, index) == (index < pieces.size and pieces[index].fills(column))
+    }
+  }
+}
+
+spec fn is_listed(by_column: Map<Column, List<Size>>, column: Column, index: Size) -> Bool {
+  by_column.get(column) is some(indexes) and indexes.has(index)
+}
 
 pub fn Tracer.new(lifts: Lifts) -> Tracer {
+  claim result.lifts == lifts
+
   var lifted = (lifts.cargo + lifts.restows).map(container => Piece.container(container))
   lifted.append(lifts.covers.map(cover => Piece.cover(cover)))
 
+  by_column = index_by_column(lifted)
+  Tracer { lifts: proof_only(lifts), lifted, cargo_count: lifts.cargo.size, by_column }
+}
+
+fn index_by_column(pieces: [Piece]) -> Map<Column, List<Size>> {
+  claim is_index_of(result, pieces)
+
   var by_column = Map<Column, List<Size>>()
-  for index, next in lifted {
-    for column in next.columns() { by_column.get_or_insert(column, []).push(index) }
+  for index, next in pieces {
+    invariant is_index_of(by_column, pieces[..index])
+
+    list_in_columns(edit by_column, next.columns(), index)
   }
 
-  Tracer { lifted, cargo_count: lifts.cargo.size, by_column }
+  by_column
+}
+
+fn list_in_columns(edit by_column: Map<Column, List<Size>>, columns: [Column], added: Size) {
+  claim every column: Column {
+    every index: Size {
+      is_listed(by_column, column, index)
+        == (is_listed(old by_column, column, index) or (index == added and columns.has(column)))
+    }
+  }
+
+  for column in columns { by_column.get_or_insert(column, []).push(added) }
+}
+
+// A route that's true of the ship: it goes down through what's lifted, and ends at some cargo.
+pub spec fn is_real(route: Route, restow: Container, lifts: Lifts) -> Bool {
+  route.cargo.size > 0
+    and route.via.all(step => comes_off(lifts, step))
+    and every cargo in route.cargo {
+      lifts.cargo.has(cargo) and leads_down(restow, route.via, :container(cargo))
+    }
 }
 
 // Names each container of cargo that the restow blocks once, by a shortest route.
 pub fn Tracer.routes(self, restow: Container) -> List<Route> {
+  claim every route in result { is_real(route, restow, @lifts) }
+
   var routes = List<Route>(), seen = Set<Size>(), waiting = Deque<List<Size>>()
   waiting.push_back([])
   while waiting.pop_front() is some(via) {
-    upper = if via.last() is some(index) { @lifted[index] } else { Piece.container(restow) }
-    var cargo = List<Container>()
-    for index in @lifted_under(upper) {
-      if seen.has(index) { continue }
-      seen.add(index)
-      waiting.push_back(via + [index])
-      if index < @cargo_count and @lifted[index] is :container(container) { cargo.push(container) }
-    }
+    invariant every path in waiting.items() { @is_path(restow, path) }
+    invariant every route in routes { is_real(route, restow, @lifts) }
 
+    upper = if via.last() is some(index) { @lifted[index] } else { Piece.container(restow) }
+    found = mark_unseen(edit seen, @lifted_under(upper))
+    prove every index in found { @is_path(restow, via + [index]) }
+    queue_steps(edit waiting, via, found)
+    cargo = @cargo_among(found)
+    proof path_leads_down(self, restow, via)
     if not cargo.is_empty() {
       routes.push(Route { via: via.map(index => @lifted[index]), cargo })
     }
@@ -49,8 +105,82 @@ pub fn Tracer.routes(self, restow: Container) -> List<Route> {
 }
 
 fn Tracer.lifted_under(self, upper: Piece) -> List<Size> {
+  claim every index: Size { result.has(index) == @is_under(index, upper) }
+
   upper.columns().flat_map(column => {
     indexes = @by_column.get(column) else panic("only a piece that's lifted can be traced")
     indexes.filter(index => @lifted[index].height() < upper.height())
   })
+}
+
+spec fn Tracer.is_under(self, index: Size, upper: Piece) -> Bool {
+  index < @lifted.size and is_over(upper, @lifted[index])
+}
+
+// Returns those that hadn't been seen.
+fn mark_unseen(edit seen: Set<Size>, indexes: [Size]) -> List<Size> {
+  claim every index: Size {
+    seen.has(index) == ((old seen).has(index) or indexes.has(index))
+  }
+
+  claim every index: Size {
+    result.has(index) == (indexes.has(index) and not (old seen).has(index))
+  }
+
+  var unseen = List<Size>()
+  for index in indexes {
+    if seen.add(index) { unseen.push(index) }
+  }
+
+  unseen
+}
+
+fn queue_steps(edit waiting: Deque<List<Size>>, via: [Size], found: [Size]) {
+  claim waiting.items() == old waiting.items() + found.map(index => via + [index])
+
+  for index in found { waiting.push_back(via + [index]) }
+}
+
+fn Tracer.cargo_among(self, found: [Size]) -> List<Container> {
+  claim every cargo: Container {
+    result.has(cargo)
+      == any index in found { index < @cargo_count and @lifts.cargo[index] == cargo }
+  }
+
+  var cargo = List<Container>()
+  for index in found {
+    if index < @cargo_count and @lifted[index] is :container(container) { cargo.push(container) }
+  }
+
+  cargo
+}
+
+spec fn Tracer.end_of(self, restow: Container, path: [Size]) -> Piece {
+  if path.last() is some(index) and index < @lifted.size {
+    @lifted[index]
+  } else {
+    :container(restow)
+  }
+}
+
+spec fn Tracer.is_path(self, restow: Container, path: [Size]) -> Bool {
+  claim if result {
+    every index in path { index < @lifted.size }
+  }
+
+  last = path.last() else return true
+  before = path[..path.size - 1]
+  @is_path(restow, before) and @is_under(last, @end_of(restow, before))
+}
+
+proof fn path_leads_down(tracer: Tracer, restow: Container, path: [Size]) {
+  require tracer.is_path(restow, path)
+
+  claim every bottom: Piece {
+    if is_over(tracer.end_of(restow, path), bottom) {
+      leads_down(restow, path.map(index => tracer.lifted[index]), bottom)
+    }
+  }
+
+  if path.size > 0 { path_leads_down(tracer, restow, path[..path.size - 1]) }
 }
