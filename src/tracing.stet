@@ -1,4 +1,6 @@
 // Follows a restow down to the cargo that it blocks.
+part proofs/tracing
+
 import ./count { Lifts, comes_off, is_over }
 import ./piece { Piece }
 import ./position { Column }
@@ -12,6 +14,16 @@ pub data Route { via: List<Piece>, cargo: List<Container> }
 pub spec fn leads_down(top: Container, via: [Piece], bottom: Piece) -> Bool {
   last = via.last() else return is_over(:container(top), bottom)
   is_over(last, bottom) and leads_down(top, via[..via.size - 1], last)
+}
+
+// Whether there's a way down from `top` to `bottom` through no more than `steps` lifted pieces.
+pub spec fn is_within(lifts: Lifts, top: Container, bottom: Piece, steps: Int) -> Bool {
+  decreases steps + 1
+
+  if steps < 0 { return false }
+  is_over(:container(top), bottom) or any last: Piece {
+    comes_off(lifts, last) and is_over(last, bottom) and is_within(lifts, top, last, steps - 1)
+  }
 }
 
 pub type Tracer {
@@ -80,25 +92,56 @@ pub spec fn is_real(route: Route, restow: Container, lifts: Lifts) -> Bool {
     }
 }
 
+// Whether one of the routes gets to that cargo through no more than `steps` pieces.
+pub spec fn names_within(routes: [Route], cargo: Container, steps: Int) -> Bool {
+  any route in routes { route.cargo.has(cargo) and route.via.size <= steps }
+}
+
 // Names each container of cargo that the restow blocks once, by a shortest route.
 pub fn Tracer.routes(self, restow: Container) -> List<Route> {
   claim every route in result { is_real(route, restow, @lifts) }
+  claim every cargo in @lifts.cargo {
+    every steps: Size {
+      if is_within(@lifts, restow, :container(cargo), steps) { names_within(result, cargo, steps) }
+    }
+  }
 
   var routes = List<Route>(), seen = Set<Size>(), waiting = Deque<List<Size>>()
   waiting.push_back([])
   while waiting.pop_front() is some(via) {
+    // The search only takes real steps.
     invariant every path in waiting.items() { @is_path(restow, path) }
     invariant every route in routes { is_real(route, restow, @lifts) }
 
+    // It misses nothing, and sees each piece first by a shortest path.
+    invariant is_shortest_first(waiting.items())
+    invariant @is_frontier(restow, seen, waiting.items())
+    invariant @names_seen_cargo(restow, seen, routes)
+
+    spec seen_before = seen
+    spec rest = waiting.items()
     upper = if via.last() is some(index) { @lifted[index] } else { Piece.container(restow) }
     found = mark_unseen(edit seen, @lifted_under(upper))
-    prove every index in found { @is_path(restow, via + [index]) }
+    proof step_keeps_paths(self, restow, via, rest, found)
+    proof step_keeps_order(via, rest, found)
+    proof step_keeps_frontier(self, restow, seen_before, seen, via, rest, found)
     queue_steps(edit waiting, via, found)
-    cargo = @cargo_among(found)
-    proof path_leads_down(self, restow, via)
-    if not cargo.is_empty() {
-      routes.push(Route { via: via.map(index => @lifted[index]), cargo })
+
+    spec routes_before = routes
+    if @route_to(via, found) is some(route) {
+      proof route_is_real(self, restow, via, found, route)
+      routes.push(route)
     }
+
+    proof step_names_cargo(self, restow, seen_before, seen, routes_before, routes, via.size)
+  }
+
+  prove every index in 0..@cargo_count {
+    every steps: Size {
+      if is_within(@lifts, restow, @lifted[index], steps) { seen.has(index) }
+    }
+  } by {
+    near_pieces_are_seen(self, restow, seen, [], steps)
   }
 
   routes
@@ -141,10 +184,13 @@ fn queue_steps(edit waiting: Deque<List<Size>>, via: [Size], found: [Size]) {
   for index in found { waiting.push_back(via + [index]) }
 }
 
-fn Tracer.cargo_among(self, found: [Size]) -> List<Container> {
-  claim every cargo: Container {
-    result.has(cargo)
-      == any index in found { index < @cargo_count and @lifts.cargo[index] == cargo }
+// Returns none if nothing that was found is cargo.
+fn Tracer.route_to(self, via: [Size], found: [Size]) -> Route? {
+  proved require every index in via { index < @lifted.size }
+
+  claim match result {
+    some(route) => @is_route_to(route, via, found)
+    none => every index in found { index >= @cargo_count }
   }
 
   var cargo = List<Container>()
@@ -152,35 +198,15 @@ fn Tracer.cargo_among(self, found: [Size]) -> List<Container> {
     if index < @cargo_count and @lifted[index] is :container(container) { cargo.push(container) }
   }
 
-  cargo
+  if cargo.is_empty() { return none }
+  Route { via: via.map(index => @lifted[index]), cargo }
 }
 
-spec fn Tracer.end_of(self, restow: Container, path: [Size]) -> Piece {
-  if path.last() is some(index) and index < @lifted.size {
-    @lifted[index]
-  } else {
-    :container(restow)
-  }
-}
-
-spec fn Tracer.is_path(self, restow: Container, path: [Size]) -> Bool {
-  claim if result {
-    every index in path { index < @lifted.size }
-  }
-
-  last = path.last() else return true
-  before = path[..path.size - 1]
-  @is_path(restow, before) and @is_under(last, @end_of(restow, before))
-}
-
-proof fn path_leads_down(tracer: Tracer, restow: Container, path: [Size]) {
-  require tracer.is_path(restow, path)
-
-  claim every bottom: Piece {
-    if is_over(tracer.end_of(restow, path), bottom) {
-      leads_down(restow, path.map(index => tracer.lifted[index]), bottom)
+spec fn Tracer.is_route_to(self, route: Route, via: [Size], found: [Size]) -> Bool {
+  via.all(index => index < @lifted.size)
+    and route.via == via.map(index => @lifted[index])
+    and route.cargo.size > 0
+    and every cargo: Container {
+      route.cargo.has(cargo) == any index in found { @lifts.cargo.get(index) == cargo }
     }
-  }
-
-  if path.size > 0 { path_leads_down(tracer, restow, path[..path.size - 1]) }
 }
