@@ -4,7 +4,7 @@ part proofs/tracing
 import ./count { Lifts, comes_off, is_over }
 import ./piece { Piece }
 import ./position { Column }
-import ./ship { Container }
+import ./ship { Container, has_distinct_ids }
 
 // The restow is over the first piece in `via`, each of those is over the next, and the last is over
 // all of `cargo`. If `via` is empty, the restow is over the cargo itself.
@@ -97,6 +97,10 @@ pub spec fn names_within(routes: [Route], cargo: Container, steps: Int) -> Bool 
   any route in routes { route.cargo.has(cargo) and route.via.size <= steps }
 }
 
+pub spec fn times_named(routes: [Route], cargo: Container) -> Int {
+  routes.sum(route => route.cargo.count_of(cargo))
+}
+
 // Names each container of cargo that the restow blocks once, by a shortest route.
 pub fn Tracer.routes(self, restow: Container) -> List<Route> {
   claim every route in result { is_real(route, restow, @lifts) }
@@ -104,6 +108,10 @@ pub fn Tracer.routes(self, restow: Container) -> List<Route> {
     every steps: Size {
       if is_within(@lifts, restow, :container(cargo), steps) { names_within(result, cargo, steps) }
     }
+  }
+
+  claim if has_distinct_ids(@lifts.cargo) {
+    every cargo in @lifts.cargo { times_named(result, cargo) <= 1 }
   }
 
   var routes = List<Route>(), seen = Set<Size>(), waiting = Deque<List<Size>>()
@@ -117,6 +125,9 @@ pub fn Tracer.routes(self, restow: Container) -> List<Route> {
     invariant is_shortest_first(waiting.items())
     invariant @is_frontier(restow, seen, waiting.items())
     invariant @names_seen_cargo(restow, seen, routes)
+
+    // It names cargo only when it first sees it.
+    invariant @names_cargo_once(seen, routes)
 
     spec seen_before = seen
     spec rest = waiting.items()
@@ -170,6 +181,8 @@ fn mark_unseen(edit seen: Set<Size>, indexes: [Size]) -> List<Size> {
     result.has(index) == (indexes.has(index) and not (old seen).has(index))
   }
 
+  claim every index: Size { result.count_of(index) <= 1 }
+
   var unseen = List<Size>()
   for index in indexes {
     if seen.add(index) { unseen.push(index) }
@@ -189,24 +202,17 @@ fn Tracer.route_to(self, via: [Size], found: [Size]) -> Route? {
   proved require every index in via { index < @lifted.size }
 
   claim match result {
-    some(route) => @is_route_to(route, via, found)
+    some(route) => @is_route_to(route, via, found) and @adds_no_repeats(route.cargo, found)
     none => every index in found { index >= @cargo_count }
   }
 
   var cargo = List<Container>()
-  for index in found {
+  for at, index in found {
+    invariant @adds_no_repeats(cargo, found[..at])
+
     if index < @cargo_count and @lifted[index] is :container(container) { cargo.push(container) }
   }
 
   if cargo.is_empty() { return none }
   Route { via: via.map(index => @lifted[index]), cargo }
-}
-
-spec fn Tracer.is_route_to(self, route: Route, via: [Size], found: [Size]) -> Bool {
-  via.all(index => index < @lifted.size)
-    and route.via == via.map(index => @lifted[index])
-    and route.cargo.size > 0
-    and every cargo: Container {
-      route.cargo.has(cargo) == any index in found { @lifts.cargo.get(index) == cargo }
-    }
 }

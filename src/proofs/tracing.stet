@@ -47,6 +47,15 @@ proof fn path_leads_down(tracer: Tracer, restow: Container, path: [Size]) {
   if path.size > 0 { path_leads_down(tracer, restow, path[..path.size - 1]) }
 }
 
+spec fn Tracer.is_route_to(self, route: Route, via: [Size], found: [Size]) -> Bool {
+  via.all(index => index < @lifted.size)
+    and route.via == via.map(index => @lifted[index])
+    and route.cargo.size > 0
+    and every cargo: Container {
+      route.cargo.has(cargo) == any index in found { @lifts.cargo.get(index) == cargo }
+    }
+}
+
 proof fn route_is_real(
   tracer: Tracer,
   restow: Container,
@@ -213,4 +222,16 @@ proof fn step_names_cargo(
   }
 
   claim tracer.names_seen_cargo(restow, seen, routes)
+}
+
+spec fn Tracer.names_cargo_once(self, seen: Set<Size>, routes: [Route]) -> Bool {
+  not has_distinct_ids(@lifts.cargo) or every index in 0..@cargo_count {
+    times_named(routes, @lifts.cargo[index]) <= Int(seen.has(index))
+  }
+}
+
+spec fn Tracer.adds_no_repeats(self, cargo: [Container], found: [Size]) -> Bool {
+  not has_distinct_ids(@lifts.cargo) or every index in 0..@cargo_count {
+    cargo.count_of(@lifts.cargo[index]) == found.count_of(index)
+  }
 }
