@@ -36,7 +36,7 @@ pub proof fn lifted_covers_block_cargo(ship: Ship, here: Str, cover: Cover) {
 }
 
 // Whether `upper` is over `bottom`, or over something on board that blocks it.
-spec fn blocks(ship: Ship, upper: Piece, bottom: Container) -> Bool {
+pub spec fn blocks(ship: Ship, upper: Piece, bottom: Container) -> Bool {
   decreases upper.height()
 
   claim if result { is_higher(upper, :container(bottom)) }
@@ -46,7 +46,7 @@ spec fn blocks(ship: Ship, upper: Piece, bottom: Container) -> Bool {
   }
 }
 
-spec fn blocks_cargo(ship: Ship, here: Str, upper: Piece) -> Bool {
+pub spec fn blocks_cargo(ship: Ship, here: Str, upper: Piece) -> Bool {
   any cargo in ship.containers { cargo.destination == here and blocks(ship, upper, cargo) }
 }
 
@@ -180,7 +180,7 @@ proof fn stack_is_lifted_straight_up(ship: Ship, here: Str, upper: Container) {
   }
 }
 
-proof fn lifts_start_at_cargo(ship: Ship, here: Str, upper: Piece) {
+pub proof fn lifts_start_at_cargo(ship: Ship, here: Str, upper: Piece) {
   decreases upper.height()
 
   claim must_lift(ship, here, upper) == (upper.leaves_at(here) or blocks_cargo(ship, here, upper))

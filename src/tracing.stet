@@ -101,18 +101,30 @@ pub spec fn times_named(routes: [Route], cargo: Container) -> Int {
   routes.sum(route => route.cargo.count_of(cargo))
 }
 
-// Names each container of cargo that the restow blocks once, by a shortest route.
-pub fn Tracer.routes(self, restow: Container) -> List<Route> {
-  claim every route in result { is_real(route, restow, @lifts) }
-  claim every cargo in @lifts.cargo {
+// Any cargo that can be reached is named, by a route that's as short as any.
+spec fn misses_nothing(routes: [Route], restow: Container, lifts: Lifts) -> Bool {
+  every cargo in lifts.cargo {
     every steps: Size {
-      if is_within(@lifts, restow, :container(cargo), steps) { names_within(result, cargo, steps) }
+      if is_within(lifts, restow, :container(cargo), steps) { names_within(routes, cargo, steps) }
     }
   }
+}
 
-  claim if has_distinct_ids(@lifts.cargo) {
-    every cargo in @lifts.cargo { times_named(result, cargo) <= 1 }
-  }
+spec fn repeats_nothing(routes: [Route], lifts: Lifts) -> Bool {
+  not has_distinct_ids(lifts.cargo)
+    or every cargo in lifts.cargo { times_named(routes, cargo) <= 1 }
+}
+
+// All that `Tracer.routes` promises. The laws in trace_laws.stet follow from it.
+pub spec fn is_trace(routes: [Route], restow: Container, lifts: Lifts) -> Bool {
+  routes.all(route => is_real(route, restow, lifts))
+    and misses_nothing(routes, restow, lifts)
+    and repeats_nothing(routes, lifts)
+}
+
+// Names each container of cargo that the restow blocks once, by a shortest route.
+pub fn Tracer.routes(self, restow: Container) -> List<Route> {
+  claim is_trace(result, restow, @lifts)
 
   var routes = List<Route>(), seen = Set<Size>(), waiting = Deque<List<Size>>()
   waiting.push_back([])
