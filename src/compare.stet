@@ -1,15 +1,25 @@
 // The new count beside the old one.
 import ./count { Lifts }
 import ./old_module { OldContainer, OldModule }
-import ./ship { Container, Ship }
+import ./ship { Container, Ship, has_distinct_ids }
 
 // `extra` has the restows that the old count missed.
 pub data Comparison { lifts: Lifts, old_count: Size, extra: List<Container> }
 
 pub fn both_counts(ship: Ship, here: Str) -> Comparison {
-  old_ids = old_restows(ship, here)
+  claim result.lifts == count.lifts(ship, here)
+
+  side_by_side(old_restows(ship, here), count.lifts(ship, here))
+}
+
+fn side_by_side(old_ids: [Text], take lifts: Lifts) -> Comparison {
+  claim result.lifts == lifts and result.old_count == old_ids.size
+  claim if has_distinct_ids(lifts.restows) { has_distinct_ids(result.extra) }
+  claim every container: Container {
+    result.extra.has(container) == (lifts.restows.has(container) and not old_ids.has(container.id))
+  }
+
   billed_before = Set.of(old_ids)
-  lifts = count.lifts(ship, here)
   extra = lifts.restows.filter(container => not billed_before.has(container.id))
 
   // Nothing is proved of the Go code, so its answer is checked.
