@@ -1,6 +1,8 @@
+import random
 import sim
 import tasks
 import ./plan
+import ./position { Position }
 import ./small_ships { SmallBox, SmallCover, small_ship }
 
 fn mixed_stack() -> Ship {
@@ -25,7 +27,28 @@ test "Go bills just what's straight above the cargo" (
   boxes: List<SmallBox>,
   covers: List<SmallCover>,
 ) {
-  ship = small_ship(boxes, covers)
+  expect_old_rule(small_ship(boxes, covers))
+}
+
+// Small ships have only the first few bays and rows.
+test "Go tells apart stacks whose numbers look alike, all over the ship" (seed: u32) {
+  var ship = Ship(), rng = random.new(seed)
+  for bay in [1, 10, 101, 110, 257, 998] {
+    for row in [0, 1, 10, 11, 99] {
+      for tier in [99, 1, 80, 10, 79] {
+        ship.add_container(Container {
+          id: "B{ship.containers.size}",
+          position: Position { bay, row, tier },
+          destination: if rng.chance(0.2) { "HERE" } else { "HERE2" },
+        })
+      }
+    }
+  }
+
+  expect_old_rule(ship)
+}
+
+fn expect_old_rule(ship: Ship) {
   straight_above = ship.containers.filter(
     upper => upper.destination != "HERE" and ship.containers.any(lower => {
       lower.destination == "HERE"

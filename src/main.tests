@@ -1,4 +1,4 @@
-import server/scenarios { CommandResult, run_command }
+import server/scenarios { CommandResult, run_command, write_file }
 
 const example: [u8] = embed "../examples/bay.plan"
 
@@ -42,6 +42,20 @@ test "a bad plan exits with 1, and a missing one or a bad option with 2" with sc
       == CommandResult { exit_code: 2, stderr: "restows: \"lost\": no such file or folder\n" }
     expect run_command("count bay.plan").exit_code == 2
     expect run_command("count bay.plan --port A,B").exit_code == 2
+  })
+}
+
+test "a byte that isn't UTF-8 is only allowed in a comment" with scenarios {
+  with_tool(() => {
+    write_file("comment", "box A 010182 X # ".bytes + [0xe9])
+    expect run_command("count comment --port Y")
+      == CommandResult { stdout: "Y: 0 containers leaving, 0 hatch covers to lift\nRestows: 0\n" }
+
+    write_file("port", "box A 010182 X".bytes + [0xe9])
+    expect run_command("count port --port X") == CommandResult {
+      exit_code: 1,
+      stderr: "restows: line 1: 'X\u{fffd}' may only have letters, digits, - and _\n",
+    }
   })
 }
 

@@ -44,3 +44,15 @@ test "a plan reads back as it was written" (boxes: List<SmallBox>, covers: List<
   parsed = parse(format(written))
   expect parsed.containers == written.containers and parsed.covers == written.covers
 }
+
+test "so does a cover in any bays and rows" (a: Bay, b: Bay, row: Row, others: List<Row>) {
+  var written = Ship()
+  written.add_cover(Cover {
+    name: "H_1-A",
+    first_bay: min(a, b),
+    last_bay: max(a, b),
+    rows: others + [row],
+  })
+
+  expect parse(format(written)).covers == written.covers
+}

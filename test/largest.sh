@@ -4,7 +4,8 @@ set -e
 size='--bays 250 --rows 99 --tiers 9'
 
 "$PROGRAM" make $size > plan
-"$PROGRAM" count plan --port NLRTM | awk '/^  /{ print $1 }' | sort > billed
+"$PROGRAM" count plan --port NLRTM > bill
+awk '/^  /{ print $1 }' bill | sort > billed
 "$PROGRAM" compare plan --port NLRTM --all > compared
 awk '$1 == "box" && $4 == "NLRTM" { print $2 }' plan | sort > leaving
 
@@ -17,6 +18,20 @@ test -z "$(comm -12 billed leaving)"
 old=$(sed -n 's/^Old count: //p' compared | tr -d ,)
 traced=$(grep -A1 '^  C' compared | grep -c '^    is over ')
 test $((old + traced)) -eq "$(wc -l < billed)"
+
+# The printed totals are those of the plan. On a made-up ship each box in a hold is under just one
+# cover, so the covers to lift are those straight over cargo.
+covers=$(awk '
+  $1 == "cover" { n = split($4, rows, ","); for (i = 1; i <= n; i++) cover[int($3 / 4), rows[i] + 0] = $2 }
+  $1 == "box" && $4 == "NLRTM" && $3 % 100 < 80 { print cover[int($3 / 40000), int($3 / 100) % 100] }
+' plan | sort -u | wc -l)
+heading="NLRTM: $(($(wc -l < leaving))) containers leaving $((covers)) hatch covers to lift"
+test "$(head -n 2 bill | tr -d ,)" = "$heading
+Restows: $((old + traced))"
+test "$(head -n 4 compared | tr -d ,)" = "$heading
+Old count: $old
+New count: $((old + traced))
+Extra lifts: $traced"
 
 "$PROGRAM" make $size --plain | "$PROGRAM" compare - --port NLRTM > compared
 grep -qx 'Extra lifts: 0' compared

@@ -1,0 +1,12 @@
+#!/bin/sh
+# A bill that couldn't be written mustn't look like a success.
+if ! test -w /dev/full; then
+  echo "there's no /dev/full to write to" > "$SKIP_FILE"
+  exit 0
+fi
+
+echo 'box A 010182 X' > plan
+for command in 'count plan --port X' 'compare plan --port X' make trial; do
+  "$PROGRAM" $command > /dev/full 2> message
+  test $? -eq 2 && grep -q '^restows: ' message || exit 1
+done
