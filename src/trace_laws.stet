@@ -1,7 +1,7 @@
 // What the traces say about the ship. A Tracer only knows what's lifted, so these laws join its
 // claims to the count's.
 import ./count { comes_off, is_over, lifts }
-import ./laws { blocks, lifts_start_at_cargo, restows_block_cargo }
+import ./laws { blocks, lifts_start_at_cargo, nothing_is_left_in_the_way, restows_block_cargo }
 import ./piece { Piece }
 import ./ship { Container, Ship }
 import ./tracing { Route, is_trace, is_within, leads_down, names_within, times_named }
@@ -33,7 +33,6 @@ pub proof fn traces_name_just_the_blocked_cargo(
 
   if is_blocked_cargo(ship, here, restow, cargo) {
     blocked_cargo_is_within_reach(ship, here, restow, :container(restow), 0, cargo)
-    prove any route in routes { route.cargo.has(cargo) }
   } else {
     prove every route in routes { not route.cargo.has(cargo) } by {
       if is_way_down(ship, restow, route.via, :container(cargo)) {
@@ -107,9 +106,6 @@ proof fn blocked_cargo_is_within_reach(
     }
   } by {
     lifts_start_at_cargo(ship, here, lower)
-    prove comes_off(lifts(ship, here), lower)
-    prove is_within(lifts(ship, here), restow, lower, steps)
-    prove 0 < lower.height() < upper.height()
     blocked_cargo_is_within_reach(ship, here, restow, lower, steps + 1, cargo)
   }
 }
@@ -129,7 +125,8 @@ proof fn way_down_is_lifted(ship: Ship, here: Str, top: Container, via: [Piece],
   claim is_within(lifts(ship, here), top, bottom, via.size)
 
   if via.last() is some(last) {
-    laws.nothing_is_left_in_the_way(ship, here, last, bottom)
+    // All that's over a lifted piece is lifted too, so the Tracer knows every step of the way.
+    nothing_is_left_in_the_way(ship, here, last, bottom)
     way_down_is_lifted(ship, here, top, via[..via.size - 1], last)
   }
 }

@@ -63,11 +63,7 @@ fn index_by_column(pieces: [Piece]) -> Map<Column, List<Size>> {
   claim is_index_of(result, pieces)
 
   var by_column = Map<Column, List<Size>>()
-  for index, next in pieces {
-    invariant is_index_of(by_column, pieces[..index])
-
-    list_in_columns(edit by_column, next.columns(), index)
-  }
+  for index, next in pieces { list_in_columns(edit by_column, next.columns(), index) }
 
   by_column
 }

@@ -31,8 +31,6 @@ proof fn step_keeps_paths(
   require every index in found { tracer.is_under(index, tracer.end_of(restow, via)) }
 
   claim every path in rest + found.map(index => via + [index]) { tracer.is_path(restow, path) }
-
-  prove every index in found { tracer.is_path(restow, via + [index]) }
 }
 
 proof fn path_leads_down(tracer: Tracer, restow: Container, path: [Size]) {
@@ -178,18 +176,6 @@ proof fn step_keeps_frontier(
 
   prove every index in found { tracer.is_as_far_as(restow, index, via.size) } by {
     unseen_piece_is_far(tracer, restow, before, [via] + rest, index, via.size)
-  }
-
-  spec queue = rest + found.map(index => via + [index])
-  prove every at, index in found { tracer.is_queued(restow, queue, index) } by {
-    prove queue[rest.size + at] == via + [index]
-  }
-
-  prove tracer.is_searched(seen, tracer.end_of(restow, via))
-  prove every index in 0..tracer.lifted.size {
-    if tracer.is_queued(restow, [via] + rest, index) {
-      via.last() == index or tracer.is_queued(restow, queue, index)
-    }
   }
 }
 
