@@ -37,13 +37,29 @@ A plan is a text file, or `-` for standard input. Its lines can be in any order,
 A position is a bay (two or three digits), a row (two) and a tier (two). A 20-foot box has an odd bay. A 40-foot box has an even one, and fills the odd bays on both sides, so 02 is 01 and 03. Tiers from 80 up are on deck. A cover closes the hold, and carries the deck stacks, in its bays and rows.
 
 ## How far to trust it
-**Proved,** of the new count, for every ship and port (src/count.stet and src/laws.stet):
-- It finds exactly the restows and covers that the rule above gives.
-- No container is counted twice, and none that leaves at this port is a restow.
+**Proved of the count,** for every ship and port (src/count.stet and src/laws.stet):
+- It finds exactly the cargo that leaves, and the restows and covers that the rule above gives.
+- No container or cover is counted twice, and no container that leaves at this port is a restow.
 - Nothing that's left on board is over anything that's lifted.
-- No container is a restow unless some cargo leaves from a lower tier.
+- A cover, or a container that stays, is lifted just if it *blocks* some cargo that leaves: it's over that cargo, or over something that blocks it.
 - It includes all that the old *rule* bills. It includes nothing more if all of this port's cargo is on deck, and no deck stack mixes lengths.
+- On any one deck stack of equal lengths, it bills just what the old rule does if the hatch under that stack stays shut, whatever happens elsewhere. Shut means that no cover under the stack is lifted and, where there's no cover, that nothing comes up from the hold beneath it.
 
-**Checked on every comparison:** the Go code bills no container twice, and none that the new count doesn't. Otherwise the command stops. Each position from Go is checked to be in range.
+**Proved of the comparison** (src/compare.stet and src/trace_laws.stet):
+- The extra lifts are the restows that aren't in the old count's list, once each.
+- Every restow has a trace. It names all the leaving cargo that the restow blocks, once each, and nothing else.
+- Each step of a route is on board and over the next, and no way down to that cargo has fewer steps.
 
-**Only tested:** that the Go code follows the old rule and decodes positions correctly, reading and writing plans, refusing two boxes in one place, picking out and tracing the extra lifts, the made-up ships, and all that's printed.
+**Proved of a ship** (src/ship.stet):
+- No two boxes share an id or a place, and no two covers share a name.
+- A box is refused just if its name is taken, it overlaps another, or it's a long box that doesn't line up with another as NOTES.md requires. A cover is refused just if its name is taken. All else is added as given.
+
+**Where the proofs stop.** They begin once a plan's lines have been read into boxes and covers, and end before anything is printed. They don't see into Go, so the old rule is a description of the Go count, written in Stet. They cover calls that return, and don't show that the program never panics or that it finishes.
+
+**Checked as it runs:** on every comparison, the Go code bills no container twice, and none that the new count doesn't, so the old count and the extra lifts add up to the new count. Each position from Go is checked to be in range. If either check fails, the command stops.
+
+**Only tested:**
+- The Go code gets the right containers, follows the old rule and decodes positions correctly.
+- Plans are read and written correctly, with their names in capitals, and a refusal gives the right line and reason.
+- A made-up ship could be stowed: each stack has one cover, and each box stands on the floor, on a box of its own length or, if it's long, on two short ones. With `--plain`, the counts agree.
+- The options, the exit codes and all that's printed, including that each extra lift is printed with its own trace.
