@@ -59,6 +59,16 @@ test "a byte that isn't UTF-8 is only allowed in a comment" with scenarios {
   })
 }
 
+test "a plan whose lines end with CR alone isn't taken for an empty ship" with scenarios {
+  input = "# Bay 1\rbox A 010182 X\rbox B 010184 ON\r"
+  with_tool(() => {
+    expect run_command("count - --port X", input: input) == CommandResult {
+      exit_code: 1,
+      stderr: "restows: line 1: lines have to end with LF or CR LF\n",
+    }
+  })
+}
+
 test "compare traces each extra lift" with scenarios {
   expected = """
     NLRTM: 3 containers leaving, 1 hatch cover to lift
