@@ -56,3 +56,40 @@ test "so does a cover in any bays and rows" (a: Bay, b: Bay, row: Row, others: L
 
   expect parse(format(written)).covers == written.covers
 }
+
+// All that Unicode counts as the end of a line, and so all that an editor may show as one.
+table Ending          | chars: Str | is_allowed: Bool {
+  lf                  | "\n"       | true
+  cr_lf               | "\r\n"     | true
+  cr                  | "\r"       | false
+  vertical_tab        | "\u{b}"    | false
+  form_feed           | "\u{c}"    | false
+  next_line           | "\u{85}"   | false
+  line_separator      | "\u{2028}" | false
+  paragraph_separator | "\u{2029}" | false
+}
+
+type LineKind = box | cover | comment
+data Line { kind: LineKind, has_remark: Bool, ending: Ending }
+
+test "no box or cover is dropped, however the lines end" (lines: [Line; 4]) {
+  var plan = ""
+  for index, line in lines {
+    plan.add(match line.kind {
+      :box => "box B{index} 010{index}82 ON"
+      :cover => "cover H{index} 01 0{index}"
+      :comment => "# Row {index}"
+    })
+
+    if line.has_remark { plan.add(" # checked") }
+    plan.add(line.ending.chars)
+  }
+
+  parsed = parse(plan) catch e {
+    expect lines.find_where(line => not line.ending.is_allowed) == e.number - 1
+    return
+  }
+
+  expect parsed.containers.size == lines.count(line => line.kind is :box)
+  expect parsed.covers.size == lines.count(line => line.kind is :cover)
+}
