@@ -1,4 +1,5 @@
 // A stowage plan as text, with a line for each cover and each container.
+import unicode
 import ./old_module { OldModule }
 import ./position { Bay, Row }
 import ./ship { Container, Cover, Name, Ship }
@@ -39,6 +40,11 @@ pub fn parse(plan: Str) -> Ship {
 }
 
 fn add_line(edit on_board: Ship, line: Str) {
+  // An editor may show this as several lines, and a comment on one would hide the rest.
+  if unicode.trim(line).chars.any(is_line_break) {
+    fail Mistake { reason: "lines have to end with LF or CR LF" }
+  }
+
   (content, _comment) = line.cut('#')
   match content.words().list() {
     [] => {}
@@ -47,6 +53,8 @@ fn add_line(edit on_board: Ship, line: Str) {
     else => fail Mistake { reason: "expected 'box ID POSITION PORT' or 'cover NAME BAYS ROWS'" }
   }
 }
+
+fn is_line_break(char: Char) -> Bool { char is '\n'..='\r' | '\u{85}' | '\u{2028}' | '\u{2029}' }
 
 fn parse_box(id: Str, code: Str, destination: Str) -> Container {
   place = OldModule.decode(code) catch e { fail Mistake { reason: e.message } }

@@ -9,6 +9,9 @@ test "a plan has covers and boxes, among comments and blank lines" {
   ]
 }
 
+// A break that has nothing after it, or nothing before it, hides nothing.
+expect parse("# Bay 1\r\r\n\u{c}box A 010182 ON\r").containers.size == 1
+
 expect parse("").containers.is_empty()
 expect parse("cover H 06 1").covers == [Cover { name: "H", first_bay: 6, last_bay: 6, rows: [1] }]
 
