@@ -41,6 +41,9 @@ spec fn spans(cover: Cover, column: Column) -> Bool {
 pub fn Piece.columns(self) -> List<Column> {
   claim every column: Column { result.has(column) == @fills(column) }
 
+  // A trace looks at every piece in each of these, so repeats would multiply its work.
+  claim result.all_distinct(column => column)
+
   match self {
     :container(container) => container.position.columns()
     :cover(cover) => columns_under(cover)
