@@ -52,14 +52,16 @@ pub fn Piece.columns(self) -> List<Column> {
 
 fn columns_under(cover: Cover) -> List<Column> {
   claim every column: Column { result.has(column) == spans(cover, column) }
+  claim result.all_distinct(column => column)
 
+  rows = Set.of(cover.rows).keys()
   var columns = List<Column>()
   for bay in fore_end(cover.first_bay)..aft_end(cover.last_bay) + 1 {
     invariant every column: Column {
       columns.has(column) == (spans(cover, column) and column.bay < bay)
     }
 
-    if bay % 2 == 1 { columns.append(cover.rows.map(row => Column { bay, row })) }
+    if bay % 2 == 1 { columns.append(rows.map(row => Column { bay, row })) }
   }
 
   columns

@@ -36,6 +36,7 @@ pub spec fn Position.fills(self, column: Column) -> Bool {
 
 pub fn Position.columns(self) -> List<Column> {
   claim every column: Column { result.has(column) == @fills(column) }
+  claim result.all_distinct(column => column)
 
   fore = Column { bay: fore_end(@bay), row: @row }
   aft = Column { bay: aft_end(@bay), row: @row }
