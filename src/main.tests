@@ -168,3 +168,12 @@ test "trial --all traces in full, with or without --trace" with scenarios {
     }
   })
 }
+
+test "trial doesn't count past the last seed" with scenarios {
+  with_tool(() => {
+    expect run_command("trial --seed 4294967295 --ships 2 --trace") == CommandResult {
+      exit_code: 2,
+      stderr: "restows: --ships counts past the last seed, which is 4294967295 (see --help)\n",
+    }
+  })
+}
