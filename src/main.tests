@@ -177,3 +177,17 @@ test "trial doesn't count past the last seed" with scenarios {
     }
   })
 }
+
+test "trial runs just if make can print every one of its ships" with scenarios {
+  (first, ships) = (each(0, 4294967293, 4294967294, 4294967295), each(1..=3))
+  yard = "--bays 1 --rows 1"
+  with_tool(() => {
+    made = List.filled_by(ships, index => run_command("make {yard} --seed {first + index}"))
+    tried = run_command("trial {yard} --seed {first} --ships {ships}")
+    if made.all(result => result.exit_code == 0) {
+      expect tried.exit_code == 0 and tried.stdout.contains("\n{first + ships - 1} ")
+    } else {
+      expect tried.exit_code == 2 and tried.stdout == ""
+    }
+  })
+}
