@@ -25,3 +25,4 @@
 - An even bay in a cover's range stands for both of its odd bays.
 - A port with no cargo on board isn't a mistake. It has 0 containers leaving and no restows.
 - A trace names each container of blocked cargo once, by a shortest route. In `trial`, `--all` implies `--trace`.
+- `trial` refuses to start if its seeds would count past 4294967295, the last that `make` takes.

@@ -59,8 +59,13 @@ fn Shipyard.design(self) -> Design {
 }
 
 fn run_trial(trial: Trial, yard: Shipyard, detail: Detail) {
+  last_seed = Int(yard.seed) + trial.ships - 1
+  if last_seed > u32.max_value() {
+    fail cli.invalid("restows", "--ships counts past the last seed, which is {u32.max_value()}")
+  }
+
   var tallies = List<report.Tally>()
-  for seed in Int(yard.seed)..Int(yard.seed) + trial.ships {
+  for seed in Int(yard.seed)..=last_seed {
     made = made_up.make_ship(yard.design(), seed)
     compared = compare.both_counts(made, made_up.first_port)
     tallies.push(report.Tally(seed, made.containers.size, compared))
@@ -95,6 +100,7 @@ fn main() -> u8 {
     return match e {
       plan.BadLine(line) =>
         io.report(1, "restows: line {line.number}: {system.unquoted_line(line.reason)}")
+      cli.Error(error) => cli.report(error)
       io.Error(reason) => io.report(2, "restows: {reason}")
     }
   }
