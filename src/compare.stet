@@ -8,16 +8,25 @@ pub data Comparison { lifts: Lifts, old_count: Size, extra: List<Container> }
 
 pub fn both_counts(ship: Ship, here: Str) -> Comparison {
   claim result.lifts == count.lifts(ship, here)
+  claim has_distinct_ids(result.extra)
+  claim any old_restows(asked_ship, asked_port) returned old_ids {
+    asked_ship.containers == ship.containers and asked_port == here and is_beside(result, old_ids)
+  }
 
   side_by_side(old_restows(ship, here), count.lifts(ship, here))
 }
 
-fn side_by_side(old_ids: [Text], take lifts: Lifts) -> Comparison {
-  claim result.lifts == lifts and result.old_count == old_ids.size
-  claim if has_distinct_ids(lifts.restows) { has_distinct_ids(result.extra) }
-  claim every container: Container {
-    result.extra.has(container) == (lifts.restows.has(container) and not old_ids.has(container.id))
+// The old count is the size of its list, and the extra lifts are the restows that aren't in it.
+spec fn is_beside(compared: Comparison, old_ids: [Text]) -> Bool {
+  compared.old_count == old_ids.size and every container: Container {
+    compared.extra.has(container)
+      == (compared.lifts.restows.has(container) and not old_ids.has(container.id))
   }
+}
+
+fn side_by_side(old_ids: [Text], take lifts: Lifts) -> Comparison {
+  claim result.lifts == lifts and is_beside(result, old_ids)
+  claim if has_distinct_ids(lifts.restows) { has_distinct_ids(result.extra) }
 
   billed_before = Set.of(old_ids)
   extra = lifts.restows.filter(container => not billed_before.has(container.id))
