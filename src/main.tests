@@ -30,6 +30,14 @@ test "cargo isn't billed because of how its port is capitalized" with scenarios 
   })
 }
 
+test "both commands give the same answer however the port is capitalized" with scenarios {
+  command = each("count", "compare")
+  with_tool(() => {
+    expect run_command("{command} bay.plan --port nlRtm")
+      == run_command("{command} bay.plan --port NLRTM")
+  })
+}
+
 test "a bad plan exits with 1, and a missing one or a bad option with 2" with scenarios {
   with_tool(() => {
     expect run_command("count - --port X", input: "box A 010182 X\nbox B 020182 X")

@@ -6,6 +6,10 @@ expect read_name("nlRtm") == "NLRTM"
 expect read_name("") is none
 expect read_name("a b") is none
 
+test "a name is kept whole, so long ones that begin alike aren't confused" (length: u8) {
+  expect read_name("{"a".repeat(length)}z") == "{"A".repeat(length)}Z"
+}
+
 test "a long box may rest across two short ones, but not share a place with either" {
   var ship = Ship()
   ship.add_container(box("SHORT", each(1, 3), 82))
