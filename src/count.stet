@@ -39,6 +39,8 @@ pub spec fn comes_off(found: Lifts, piece: Piece) -> Bool {
 }
 
 pub fn lifts(ship: Ship, here: Str) -> Lifts {
+  claim never panics
+
   // The sizes of all three lists are printed, so none of them may have a repeat.
   claim has_distinct_ids(result.cargo)
   claim has_distinct_ids(result.restows)

@@ -140,6 +140,7 @@ pub spec fn has_distinct_names(covers: [Cover]) -> Bool {
 pub fn Ship.new() -> Ship { Ship {} }
 
 pub fn Ship.add_cover(edit self, take cover: Cover) {
+  claim never panics
   claim @covers == if succeeds { old @covers + [cover] } else { old @covers }
   claim @containers == old @containers
   claim fails == is_taken(cover.name, old @containers, old @covers)
@@ -150,6 +151,7 @@ pub fn Ship.add_cover(edit self, take cover: Cover) {
 }
 
 pub fn Ship.add_container(edit self, take container: Container) {
+  claim never panics
   claim @containers == if succeeds { old @containers + [container] } else { old @containers }
   claim @covers == old @covers
   claim fails
