@@ -54,7 +54,7 @@ A position is a bay (two or three digits), a row (two) and a tier (two). A 20-fo
 - No two boxes share an id or a place, and no two covers share a name.
 - A box is refused just if its name is taken, it overlaps another, or it's a long box that doesn't line up with another as NOTES.md requires. A cover is refused just if its name is taken. All else is added as given.
 
-**Where the proofs stop.** They begin once a plan's lines have been read into boxes and covers, and end before anything is printed. They don't see into Go, so the old rule is a description of the Go count, written in Stet. The count, and adding a box or a cover to a ship, are proved never to panic. The other proofs cover calls that return, and none says how long anything takes.
+**Where the proofs stop.** They begin once a plan's lines have been read into boxes and covers, and end before anything is printed. They don't see into Go, so the old rule is a description of the Go count, written in Stet. The count, the search for a trace, and adding a box or a cover to a ship are proved never to panic. The other proofs cover calls that return, and none says how long anything takes.
 
 **Checked as it runs:** on every comparison, the Go code bills no container twice, and none that the new count doesn't, so the old count and the extra lifts add up to the new count. Each position from Go is checked to be in range. If either check fails, the command stops.
 

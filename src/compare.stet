@@ -4,7 +4,12 @@ import ./old_module { OldContainer, OldModule }
 import ./ship { Container, Ship, has_distinct_ids }
 
 // `extra` has the restows that the old count missed.
-pub data Comparison { lifts: Lifts, old_count: Size, extra: List<Container> }
+pub type Comparison {
+  pub readonly lifts: Lifts,
+  pub readonly old_count: Size,
+  pub readonly extra: List<Container>,
+}
+  claim every container in @extra { @lifts.restows.has(container) }
 
 pub fn both_counts(ship: Ship, here: Str) -> Comparison {
   claim result.lifts == count.lifts(ship, here)

@@ -120,6 +120,9 @@ pub spec fn is_trace(routes: [Route], restow: Container, lifts: Lifts) -> Bool {
 
 // Names each container of cargo that the restow blocks once, by a shortest route.
 pub fn Tracer.routes(self, restow: Container) -> List<Route> {
+  proved require @lifts.restows.has(restow)
+
+  claim never panics
   claim is_trace(result, restow, @lifts)
 
   var routes = List<Route>(), seen = Set<Size>(), waiting = Deque<List<Size>>()
