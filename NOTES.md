@@ -2,11 +2,6 @@
 
 ## Open questions
 - **Where does the deck begin?** The spec doesn't say how positions are numbered. We use the usual bay, row and tier, with tiers from 80 up on deck. Some very large ships number their decks from 72, and such a plan has to be renumbered first, or its lowest deck tiers are taken for the hold.
-- **Is lifting a hatch cover billed?** We take it that it isn't, since the spec bills containers. Covers are reported beside the count.
-- **Did the old routine look up through a hatch cover?** We take it that it did. Its stack is everything with one bay number and one row, in the hold and on deck.
-- **Must the counts agree over a hold that has no cover?** Only while nothing comes up from under the stack. Otherwise we take its hatch as open, though there's no cover to lift. So a long box at 020182 is an extra lift over uncovered cargo at 010102, since leaving it there would break rule 3.
-- **Should a plan have to show that it's whole?** Today it needn't. An empty one, as from a pipe whose writer failed, has no restows. One that's cut off inside its last port, as in `box B 010184 NLR`, has that box billed at NLRTM if it's over cargo. A closing line or a count of boxes would catch both, but every plan would need one.
-- **Should there be a limit on a cover's size, or on how many share a stack?** There's none. Each trace searches all that's lifted beneath its restow, so `compare` is slow on ships that couldn't be built: seconds for one cover over 10,000 boxes, or for 200 covers that each span every bay and row. `count` isn't slowed in that way. A limit would refuse such plans.
 
 ## Rules that must always hold
 1. A container is billed once, however many others it blocks.
@@ -19,10 +14,14 @@
 ## Other rules
 - Ids, cover names and ports have letters, digits, `-` and `_`. They're compared and printed in capitals.
 - A plan's lines end with LF or CR LF. Any other line break between its words, such as CR alone, is a mistake, even in a comment.
+- A plan needs no closing line.
 - A plan is refused at its first mistake, and nothing is counted. Mistakes include a name that's used twice, even by a box and a cover, and two boxes in one place.
 - A plan is refused if two long boxes in one row overlap by half, as in bays 02 and 04, unless one is on deck and the other in the hold. They couldn't be stacked, and they would break rule 5.
 - A gap in a stack, an odd tier and a short box on a long one are all accepted. A box is in the way of all that's below it, even across a gap.
-- A hold that no cover closes is open, so its stacks carry straight on above the deck.
+- Lifting a cover is reported beside the count, and isn't billed.
+- The old count looks up through a cover. Its stack is everything with one bay number and one row, in the hold and on deck.
+- A hold with no cover is accepted, and its stacks carry straight on above the deck. Its hatch is open when something comes up from it, so a long box at 020182 is an extra lift over uncovered cargo at 010102.
+- Covers have no limit on their size or number, though `compare` takes seconds for one cover over 10,000 boxes, or for 200 that each span the ship.
 - A stack may be on, or under, several covers. Lifting any of them clears the deck stack, and reaching the hold stack lifts them all.
 - An even bay in a cover's range stands for both of its odd bays. A row that it lists twice counts once.
 - A port with no cargo on board isn't a mistake. It has 0 containers leaving and no restows.

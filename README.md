@@ -36,6 +36,8 @@ A plan is a text file, or `-` for standard input. Its lines can be in any order,
 
 A position is a bay (two or three digits), a row (two) and a tier (two). A 20-foot box has an odd bay. A 40-foot box has an even one, and fills the odd bays on both sides, so 02 is 01 and 03. Tiers from 80 up are on deck. A cover closes the hold, and carries the deck stacks, in its bays and rows.
 
+A plan has no closing line, so one that's cut short may go unnoticed. Boxes after the cut are left out, and one that's cut inside its port, as in `box B 010184 NLR`, is taken to stay on board.
+
 ## How far to trust it
 **Proved of the count,** for every ship and port (src/count.stet and src/laws.stet):
 - It finds exactly the cargo that leaves, and the restows and covers that the rule above gives.
