@@ -3,7 +3,7 @@ import sim
 import tasks
 import ./plan
 import ./position { Position }
-import ./small_ships { SmallBox, SmallCover, small_ship }
+import ./small_ships { SmallBox, SmallCover, SmallDeck, small_ship }
 
 fn mixed_stack() -> Ship {
   plan.parse("box X 010182 HERE\nbox SHORT 010184 ON\nbox LONG 020186 ON")
@@ -26,13 +26,14 @@ test "an impossible answer from Go isn't reported as a count" {
 test "Go bills just what's straight above the cargo" (
   boxes: List<SmallBox>,
   covers: List<SmallCover>,
+  deck: SmallDeck,
 ) {
-  expect_old_rule(small_ship(boxes, covers))
+  expect_old_rule(small_ship(boxes, covers, deck))
 }
 
 // Small ships have only the first few bays and rows.
 test "Go tells apart stacks whose numbers look alike, all over the ship" (seed: u32) {
-  var ship = Ship(), rng = random.new(seed)
+  var ship = Ship(80), rng = random.new(seed)
   for bay in [1, 10, 101, 110, 257, 998] {
     for row in [0, 1, 10, 11, 99] {
       for tier in [99, 1, 80, 10, 79] {
@@ -64,13 +65,14 @@ fn expect_old_rule(ship: Ship) {
 test "both agree on deck stacks of equal-length boxes when no hatch needs opening" (
   boxes: List<SmallBox>,
   covers: List<SmallCover>,
+  deck: SmallDeck,
   is_row_long: [Bool; 3],
 ) {
   plain = boxes.filter(box => {
-    if box.tier >= 80 { (box.bay % 2 == 0) == is_row_long[box.row] } else { not box.is_leaving }
+    if box.level >= 0 { (box.bay % 2 == 0) == is_row_long[box.row] } else { not box.is_leaving }
   })
 
-  ship = small_ship(plain, covers)
+  ship = small_ship(plain, covers, deck)
   expect old_restows(ship, "HERE")
     == count.lifts(ship, "HERE").restows.map(container => container.id)
 }
@@ -95,20 +97,25 @@ test "both agree on a plain stack, while its neighbors mix lengths and open a ha
 
 test "an extra lift on deck is over a box of another length, or a cover that's lifted" (
   boxes: [SmallBox; 12],
+  deck: SmallDeck,
 ) {
-  ship = small_ship(boxes, [
-    SmallCover { bays: (1, 3), rows: [0, 1] },
-    SmallCover { bays: (1, 3), rows: [2] },
-    SmallCover { bays: (5, 6), rows: [0] },
-    SmallCover { bays: (5, 6), rows: [1, 2] },
-  ])
+  ship = small_ship(
+    boxes,
+    [
+      SmallCover { bays: (1, 3), rows: [0, 1] },
+      SmallCover { bays: (1, 3), rows: [2] },
+      SmallCover { bays: (5, 6), rows: [0] },
+      SmallCover { bays: (5, 6), rows: [1, 2] },
+    ],
+    deck,
+  )
   compared = both_counts(ship, "HERE")
   for place in compared.extra.map(container => container.position) {
-    if place.tier < 80 { continue }
+    if place.tier < deck { continue }
     is_mixed = ship.containers.any(lower => {
       lower.position.row == place.row
         and (lower.position.bay - place.bay).abs() == 1
-        and 80 <= lower.position.tier < place.tier
+        and deck <= lower.position.tier < place.tier
     })
 
     is_opened = compared.lifts.covers.any(cover => {

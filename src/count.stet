@@ -1,35 +1,37 @@
 // The new count, which follows mixed lengths and hatch covers.
 import ./piece { Piece, bottom_up }
-import ./position { Column }
+import ./position { Column, Tier }
 import ./ship { Container, Cover, Ship, has_distinct_ids, has_distinct_names }
 
 // Whether `upper` is anywhere over `lower`, even by half its length.
-pub spec fn is_over(upper: Piece, lower: Piece) -> Bool {
-  is_higher(upper, lower) and any column: Column { upper.fills(column) and lower.fills(column) }
+pub spec fn is_over(upper: Piece, lower: Piece, deck: Tier) -> Bool {
+  is_higher(upper, lower, deck)
+    and any column: Column { upper.fills(column) and lower.fills(column) }
 }
 
-pub spec fn is_higher(upper: Piece, lower: Piece) -> Bool {
-  claim result == (upper.height() > lower.height())
+pub spec fn is_higher(upper: Piece, lower: Piece, deck: Tier) -> Bool {
+  claim result == (upper.height(deck) > lower.height(deck))
 
   match (upper, lower) {
     (:container(a), :container(b)) => a.position.tier > b.position.tier
-    (:container(a), :cover(_)) => a.position.tier >= 80
-    (:cover(_), :container(b)) => b.position.tier < 80
+    (:container(a), :cover(_)) => a.position.tier >= deck
+    (:cover(_), :container(b)) => b.position.tier < deck
     (:cover(_), :cover(_)) => false
   }
 }
 
 // The rule: a piece is lifted if it leaves here, or is over something that's lifted.
 pub spec fn must_lift(ship: Ship, here: Str, upper: Piece) -> Bool {
-  decreases upper.height()
+  decreases upper.height(ship.deck)
 
   upper.leaves_at(here) or any lower: Piece {
-    lower.is_on(ship) and is_over(upper, lower) and must_lift(ship, here, lower)
+    lower.is_on(ship) and is_over(upper, lower, ship.deck) and must_lift(ship, here, lower)
   }
 }
 
-// All that comes off a ship at one port, in the plan's order.
-pub data Lifts { cargo: List<Container>, restows: List<Container>, covers: List<Cover> }
+// All that comes off a ship at one port, in the plan's order. The ship's deck says how high the
+// covers lay.
+pub data Lifts { cargo: List<Container>, restows: List<Container>, covers: List<Cover>, deck: Tier }
 
 pub spec fn comes_off(found: Lifts, piece: Piece) -> Bool {
   match piece {
@@ -40,6 +42,7 @@ pub spec fn comes_off(found: Lifts, piece: Piece) -> Bool {
 
 pub fn lifts(ship: Ship, here: Str) -> Lifts {
   claim never panics
+  claim result.deck == ship.deck
 
   // The sizes of all three lists are printed, so none of them may have a repeat.
   claim has_distinct_ids(result.cargo)
@@ -67,9 +70,10 @@ pub fn lifts(ship: Ship, here: Str) -> Lifts {
   Lifts {
     cargo: ship.containers.filter(container => container.destination == here),
     restows: ship.containers.filter(container => {
-      container.destination != here and is_in_the_way(:container(container), lowest)
+      container.destination != here and is_in_the_way(:container(container), lowest, ship.deck)
     }),
-    covers: ship.covers.filter(cover => is_in_the_way(:cover(cover), lowest)),
+    covers: ship.covers.filter(cover => is_in_the_way(:cover(cover), lowest, ship.deck)),
+    deck: ship.deck,
   }
 }
 
@@ -77,7 +81,8 @@ pub fn lifts(ship: Ship, here: Str) -> Lifts {
 // whether a piece is lifted, so one pass from the bottom finds them all.
 fn lowest_lifts(ship: Ship, here: Str) -> Map<Column, Int> {
   claim every upper: Piece {
-    must_lift(ship, here, upper) == (upper.leaves_at(here) or is_over_a_mark(upper, result))
+    must_lift(ship, here, upper)
+      == (upper.leaves_at(here) or is_over_a_mark(upper, result, ship.deck))
   }
 
   pieces = bottom_up(ship)
@@ -90,11 +95,14 @@ fn lowest_lifts(ship: Ship, here: Str) -> Map<Column, Int> {
     invariant marks_all_lifts(ship, here, pieces[..at], lowest)
 
     proof marks_decide(ship, here, pieces[..at], lowest, next)
-    if next.leaves_at(here) or is_in_the_way(next, lowest) { mark_lifted(edit lowest, next) }
+    if next.leaves_at(here) or is_in_the_way(next, lowest, ship.deck) {
+      mark_lifted(edit lowest, next, ship.deck)
+    }
   }
 
   prove every upper: Piece {
-    must_lift(ship, here, upper) == (upper.leaves_at(here) or is_over_a_mark(upper, lowest))
+    must_lift(ship, here, upper)
+      == (upper.leaves_at(here) or is_over_a_mark(upper, lowest, ship.deck))
   } by {
     marks_decide(ship, here, pieces, lowest, upper)
   }
@@ -102,29 +110,29 @@ fn lowest_lifts(ship: Ship, here: Str) -> Map<Column, Int> {
   lowest
 }
 
-fn mark_lifted(edit lowest: Map<Column, Int>, lifted: Piece) {
+fn mark_lifted(edit lowest: Map<Column, Int>, lifted: Piece, deck: Tier) {
   claim every column: Column {
     if lifted.fills(column) and not (old lowest).has(column) {
-      lowest.get(column) == lifted.height()
+      lowest.get(column) == lifted.height(deck)
     } else {
       lowest.get(column) == (old lowest).get(column)
     }
   }
 
   for column in lifted.columns() {
-    if not lowest.has(column) { lowest[column] = lifted.height() }
+    if not lowest.has(column) { lowest[column] = lifted.height(deck) }
   }
 }
 
-fn is_in_the_way(upper: Piece, lowest: Map<Column, Int>) -> Bool {
-  claim result == is_over_a_mark(upper, lowest)
+fn is_in_the_way(upper: Piece, lowest: Map<Column, Int>, deck: Tier) -> Bool {
+  claim result == is_over_a_mark(upper, lowest, deck)
 
-  upper.columns().any(column => lowest.get(column) is some(height) and height < upper.height())
+  upper.columns().any(column => lowest.get(column) is some(height) and height < upper.height(deck))
 }
 
-spec fn is_over_a_mark(upper: Piece, lowest: Map<Column, Int>) -> Bool {
+spec fn is_over_a_mark(upper: Piece, lowest: Map<Column, Int>, deck: Tier) -> Bool {
   any column: Column {
-    upper.fills(column) and lowest.get(column) is some(height) and height < upper.height()
+    upper.fills(column) and lowest.get(column) is some(height) and height < upper.height(deck)
   }
 }
 
@@ -132,7 +140,7 @@ spec fn marks_only_lifts(ship: Ship, here: Str, done: [Piece], lowest: Map<Colum
   every column: Column {
     if lowest.get(column) is some(height) {
       any lower in done {
-        lower.fills(column) and lower.height() == height and must_lift(ship, here, lower)
+        lower.fills(column) and lower.height(ship.deck) == height and must_lift(ship, here, lower)
       }
     }
   }
@@ -142,7 +150,7 @@ spec fn marks_all_lifts(ship: Ship, here: Str, done: [Piece], lowest: Map<Column
   every lower in done {
     every column: Column {
       if lower.fills(column) and must_lift(ship, here, lower) {
-        lowest.get(column) is some(height) and height <= lower.height()
+        lowest.get(column) is some(height) and height <= lower.height(ship.deck)
       }
     }
   }
@@ -159,8 +167,9 @@ proof fn marks_decide(
   require marks_only_lifts(ship, here, done, lowest), marks_all_lifts(ship, here, done, lowest)
   require every lower in done { lower.is_on(ship) }
   require every lower: Piece {
-    if lower.is_on(ship) and lower.height() < upper.height() { done.has(lower) }
+    if lower.is_on(ship) and lower.height(ship.deck) < upper.height(ship.deck) { done.has(lower) }
   }
 
-  claim must_lift(ship, here, upper) == (upper.leaves_at(here) or is_over_a_mark(upper, lowest))
+  claim must_lift(ship, here, upper)
+    == (upper.leaves_at(here) or is_over_a_mark(upper, lowest, ship.deck))
 }

@@ -6,7 +6,7 @@ import ./ship { Container, Cover, Ship }
 
 // The crane never meets something that the count left on board.
 pub proof fn nothing_is_left_in_the_way(ship: Ship, here: Str, upper: Piece, lower: Piece) {
-  require upper.is_on(ship), is_over(upper, lower)
+  require upper.is_on(ship), is_over(upper, lower, ship.deck)
 
   claim if comes_off(lifts(ship, here), lower) { comes_off(lifts(ship, here), upper) }
 }
@@ -37,12 +37,12 @@ pub proof fn lifted_covers_block_cargo(ship: Ship, here: Str, cover: Cover) {
 
 // Whether `upper` is over `bottom`, or over something on board that blocks it.
 pub spec fn blocks(ship: Ship, upper: Piece, bottom: Container) -> Bool {
-  decreases upper.height()
+  decreases upper.height(ship.deck)
 
-  claim if result { is_higher(upper, :container(bottom)) }
+  claim if result { is_higher(upper, :container(bottom), ship.deck) }
 
-  is_over(upper, :container(bottom)) or any lower: Piece {
-    lower.is_on(ship) and is_over(upper, lower) and blocks(ship, lower, bottom)
+  is_over(upper, :container(bottom), ship.deck) or any lower: Piece {
+    lower.is_on(ship) and is_over(upper, lower, ship.deck) and blocks(ship, lower, bottom)
   }
 }
 
@@ -52,7 +52,7 @@ pub spec fn blocks_cargo(ship: Ship, here: Str, upper: Piece) -> Bool {
 
 spec fn has_cargo_below(ship: Ship, here: Str, upper: Piece) -> Bool {
   any cargo in ship.containers {
-    cargo.destination == here and is_higher(upper, :container(cargo))
+    cargo.destination == here and is_higher(upper, :container(cargo), ship.deck)
   }
 }
 
@@ -83,7 +83,7 @@ pub proof fn old_restows_are_still_billed(ship: Ship, here: Str, upper: Containe
 
 spec fn opens_no_hatch(ship: Ship, here: Str) -> Bool {
   every container in ship.containers {
-    if container.destination == here { container.position.is_on_deck() }
+    if container.destination == here { container.position.is_on_deck(ship.deck) }
   }
 }
 
@@ -91,7 +91,8 @@ spec fn opens_no_hatch(ship: Ship, here: Str) -> Bool {
 spec fn has_uniform_deck_stacks(ship: Ship) -> Bool {
   every upper in ship.containers {
     every lower in ship.containers {
-      if lower.position.is_on_deck() and is_over(:container(upper), :container(lower)) {
+      if lower.position.is_on_deck(ship.deck)
+          and is_over(:container(upper), :container(lower), ship.deck) {
         upper.position.is_long() == lower.position.is_long()
       }
     }
@@ -109,8 +110,9 @@ pub proof fn counts_agree_on_plain_decks(ship: Ship, here: Str, upper: Container
 
 // It's on deck, and so far as the deck goes, all that's under it has the same length.
 spec fn is_on_uniform_stack(ship: Ship, upper: Container) -> Bool {
-  upper.position.is_on_deck() and every lower in ship.containers {
-    if lower.position.is_on_deck() and is_over(:container(upper), :container(lower)) {
+  upper.position.is_on_deck(ship.deck) and every lower in ship.containers {
+    if lower.position.is_on_deck(ship.deck)
+        and is_over(:container(upper), :container(lower), ship.deck) {
       upper.position.is_long() == lower.position.is_long()
     }
   }
@@ -129,7 +131,7 @@ spec fn stays_shut(ship: Ship, found: Lifts, column: Column) -> Bool {
   } else {
     every box in ship.containers {
       if box.position.fills(column) and comes_off(found, :container(box)) {
-        box.position.is_on_deck()
+        box.position.is_on_deck(ship.deck)
       }
     }
   }
@@ -147,12 +149,16 @@ pub proof fn counts_agree_on_a_plain_stack(ship: Ship, here: Str, upper: Contain
   stack_is_lifted_straight_up(ship, here, upper)
 }
 
-spec fn is_deck_box(piece: Piece) -> Bool { piece is :container(box) and box.position.is_on_deck() }
+spec fn is_deck_box(ship: Ship, piece: Piece) -> Bool {
+  piece is :container(box) and box.position.is_on_deck(ship.deck)
+}
 
 spec fn has_only_deck_lifts_below(ship: Ship, here: Str, upper: Container) -> Bool {
   every lower: Piece {
-    if lower.is_on(ship) and is_over(:container(upper), lower) and must_lift(ship, here, lower) {
-      is_deck_box(lower)
+    if lower.is_on(ship)
+        and is_over(:container(upper), lower, ship.deck)
+        and must_lift(ship, here, lower) {
+      is_deck_box(ship, lower)
     }
   }
 }
@@ -171,7 +177,8 @@ proof fn stack_is_lifted_straight_up(ship: Ship, here: Str, upper: Container) {
   claim if must_lift(ship, here, :container(upper)) { is_plain_lift(ship, here, :container(upper)) }
 
   prove every lower in ship.containers {
-    if is_over(:container(upper), :container(lower)) and must_lift(ship, here, :container(lower)) {
+    if is_over(:container(upper), :container(lower), ship.deck)
+        and must_lift(ship, here, :container(lower)) {
       is_straight_above_cargo(ship, here, upper)
     }
   } by {
@@ -181,12 +188,12 @@ proof fn stack_is_lifted_straight_up(ship: Ship, here: Str, upper: Container) {
 }
 
 pub proof fn lifts_start_at_cargo(ship: Ship, here: Str, upper: Piece) {
-  decreases upper.height()
+  decreases upper.height(ship.deck)
 
   claim must_lift(ship, here, upper) == (upper.leaves_at(here) or blocks_cargo(ship, here, upper))
 
   prove every lower: Piece {
-    if is_over(upper, lower) {
+    if is_over(upper, lower, ship.deck) {
       must_lift(ship, here, lower) == (lower.leaves_at(here) or blocks_cargo(ship, here, lower))
     }
   } by {
@@ -209,21 +216,21 @@ proof fn straight_above_is_lifted(ship: Ship, here: Str, upper: Container) {
 
 proof fn lifts_go_straight_up(ship: Ship, here: Str, upper: Piece) {
   require opens_no_hatch(ship, here), has_uniform_deck_stacks(ship)
-  decreases upper.height()
+  decreases upper.height(ship.deck)
 
   claim if upper.is_on(ship) and must_lift(ship, here, upper) { is_plain_lift(ship, here, upper) }
 
   prove every lower: Piece {
-    if lower.is_on(ship) and is_over(upper, lower) and must_lift(ship, here, lower) {
+    if lower.is_on(ship) and is_over(upper, lower, ship.deck) and must_lift(ship, here, lower) {
       is_plain_lift(ship, here, lower)
     }
   } by {
-    if is_over(upper, lower) { lifts_go_straight_up(ship, here, lower) }
+    if is_over(upper, lower, ship.deck) { lifts_go_straight_up(ship, here, lower) }
   }
 }
 
 spec fn is_plain_lift(ship: Ship, here: Str, lifted: Piece) -> Bool {
   lifted is :container(container)
-    and container.position.is_on_deck()
+    and container.position.is_on_deck(ship.deck)
     and (container.destination == here or is_straight_above_cargo(ship, here, container))
 }

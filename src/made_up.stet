@@ -1,7 +1,7 @@
 // Made-up ships. Each is stowed so that the nearest port's cargo is on top, apart from a few boxes
 // that went wherever there was room.
 import random { Rng }
-import ./position { Bay, Position, Row, Tier }
+import ./position { Bay, Position, Row, Tier, usual_deck }
 import ./ship { Container, Cover, Name, Ship }
 
 pub const first_port: Str = "NLRTM"
@@ -28,7 +28,7 @@ type Loader { design: Design, rng: Rng, ship: Ship }
 data Stack { bay: Bay, row: Row, lowest_tier: Tier, nearest: Int, farthest: Int }
 
 pub fn make_ship(design: Design, seed: Int) -> Ship {
-  var loader = Loader { design, rng: random.new(seed), ship: Ship() }
+  var loader = Loader { design, rng: random.new(seed), ship: Ship(usual_deck) }
   rows = port_to_starboard(design.rows)
   for index in 0..design.bays {
     for block in rows.chunks(rows_per_cover) {

@@ -21,8 +21,8 @@ test "other ships have extra lifts, in the hold and on deck" {
     extra.append(both_counts(make_ship(feeder, seed), first_port).extra)
   }
 
-  expect extra.any(container => container.position.is_on_deck())
-  expect extra.any(container => not container.position.is_on_deck())
+  expect extra.any(container => container.position.is_on_deck(80))
+  expect extra.any(container => not container.position.is_on_deck(80))
 }
 
 test "the longest, widest and tallest ships can be numbered" {

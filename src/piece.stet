@@ -1,6 +1,6 @@
 // Anything that a crane can lift. The count treats containers and covers alike: each takes some
 // columns of floor space, at some height.
-import ./position { Column, aft_end, first_deck_tier, fore_end }
+import ./position { Column, Tier, aft_end, fore_end }
 import ./ship { Container, Cover, Ship }
 
 pub type Piece = container(Container) | cover(Cover)
@@ -68,10 +68,10 @@ fn columns_under(cover: Cover) -> List<Column> {
 }
 
 // Tiers are doubled, to leave room for the covers between the hold and the deck.
-pub fn Piece.height(self) -> Int {
+pub fn Piece.height(self, deck: Tier) -> Int {
   match self {
     :container(container) => 2 * container.position.tier
-    :cover(_) => 2 * first_deck_tier - 1
+    :cover(_) => 2 * deck - 1
   }
 }
 
@@ -79,11 +79,11 @@ pub fn Piece.height(self) -> Int {
 pub fn bottom_up(ship: Ship) -> List<Piece> {
   claim every piece: Piece { result.has(piece) == piece.is_on(ship) }
   claim every i in 0..result.size {
-    every j in 0..i { result[j].height() <= result[i].height() }
+    every j in 0..i { result[j].height(ship.deck) <= result[i].height(ship.deck) }
   }
 
   var pieces = ship.containers.map(container => Piece.container(container))
   pieces.append(ship.covers.map(cover => Piece.cover(cover)))
-  pieces.sort_by(piece => piece.height())
+  pieces.sort_by(piece => piece.height(ship.deck))
   pieces
 }

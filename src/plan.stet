@@ -1,7 +1,7 @@
 // A stowage plan as text, with a line for each cover and each container.
 import unicode
 import ./old_module { OldModule }
-import ./position { Bay, Row }
+import ./position { Bay, Row, usual_deck }
 import ./ship { Container, Cover, Name, Ship }
 
 pub data BadLine { number: Int, reason: Text }
@@ -24,7 +24,7 @@ pub fn format(on_board: Ship) -> Text {
 }
 
 pub fn parse(plan: Str) -> Ship {
-  var on_board = Ship()
+  var on_board = Ship(usual_deck)
   for index, line in plan.trim_prefix("\u{feff}").lines() {
     add_line(edit on_board, line) catch e {
       reason = match e {

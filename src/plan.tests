@@ -43,13 +43,13 @@ expect parse("box A 020182 ON\nbox B 040184 ON") fails BadLine {
 }
 
 test "a plan reads back as it was written" (boxes: List<SmallBox>, covers: List<SmallCover>) {
-  written = small_ship(boxes, covers)
+  written = small_ship(boxes, covers, 80)
   parsed = parse(format(written))
   expect parsed.containers == written.containers and parsed.covers == written.covers
 }
 
 test "so does a cover in any bays and rows" (a: Bay, b: Bay, row: Row, others: List<Row>) {
-  var written = Ship()
+  var written = Ship(80)
   written.add_cover(Cover {
     name: "H_1-A",
     first_bay: min(a, b),

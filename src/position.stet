@@ -4,7 +4,8 @@ pub type Bay = Int where 1 <= it <= 999
 pub type Row = Int where 0 <= it <= 99
 pub type Tier = Int where 1 <= it <= 99
 
-pub const first_deck_tier = 80
+// A deck is given by its lowest tier. The covers lie just beneath that, and then comes the hold.
+pub const usual_deck: Tier = 80
 
 // A short (20-foot) box has an odd bay. A long (40-foot) box has an even one, and fills the odd
 // bays on both sides of that number.
@@ -16,7 +17,7 @@ pub Position is Shown {
 
 pub fn Position.is_long(self) -> Bool { @bay % 2 == 0 }
 
-pub fn Position.is_on_deck(self) -> Bool { @tier >= first_deck_tier }
+pub fn Position.is_on_deck(self, deck: Tier) -> Bool { @tier >= deck }
 
 // The floor space of one short box, at any height. Its bay is odd.
 pub data Column { bay: Int, row: Int }

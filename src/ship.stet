@@ -37,6 +37,7 @@ pub Conflict is Shown {
 }
 
 pub type Ship {
+  pub readonly deck: Tier,
   pub readonly containers: List<Container> = [],
   pub readonly covers: List<Cover> = [],
   names: Set<Text> = Set(),
@@ -50,30 +51,32 @@ pub type Ship {
     every b in @containers { a == b or not overlap(a.position, b.position) }
   }
   claim every a in @containers {
-    every b in @containers { not are_staggered(a.position, b.position) }
+    every b in @containers { not are_staggered(a.position, b.position, @deck) }
   }
 
   // The lookups have everything that's on board.
   claim every container in @containers { @names.has(container.id) }
   claim every cover in @covers { @names.has(cover.name) }
   claim every container in @containers { is_occupied(container.position, @occupants) }
-  claim every container in @containers { is_indexed(container.position, @long_boxes, @containers) }
+  claim every container in @containers {
+    is_indexed(container.position, @long_boxes, @containers, @deck)
+  }
 
   // They have nothing else, so a good plan isn't refused.
   claim every name in @names { is_taken(name, @containers, @covers) }
   claim has_only_occupants(@occupants, @containers)
-  claim has_only_long_boxes(@long_boxes, @containers)
+  claim has_only_long_boxes(@long_boxes, @containers, @deck)
 
 spec fn overlap(a: Position, b: Position) -> Bool {
   a.tier == b.tier and any column: Column { a.fills(column) and b.fills(column) }
 }
 
-spec fn are_staggered(a: Position, b: Position) -> Bool {
-  a.is_long() and b.bay == a.bay + 2 and a.row == b.row and a.is_on_deck() == b.is_on_deck()
+spec fn are_staggered(a: Position, b: Position, deck: Tier) -> Bool {
+  a.is_long() and b.bay == a.bay + 2 and a.row == b.row and a.is_on_deck(deck) == b.is_on_deck(deck)
 }
 
-spec fn clash(a: Position, b: Position) -> Bool {
-  overlap(a, b) or are_staggered(a, b) or are_staggered(b, a)
+spec fn clash(a: Position, b: Position, deck: Tier) -> Bool {
+  overlap(a, b) or are_staggered(a, b, deck) or are_staggered(b, a, deck)
 }
 
 spec fn is_taken(name: Str, containers: [Container], covers: [Cover]) -> Bool {
@@ -99,13 +102,14 @@ spec fn has_only_occupants(occupants: Map<(Column, Tier), Size>, containers: [Co
 spec fn has_only_long_boxes(
   long_boxes: Map<(Column, Bool), Size>,
   containers: [Container],
+  deck: Tier,
 ) -> Bool {
   every key: (Column, Bool) {
     if long_boxes.get(key) is some(index) {
       index < containers.size
         and containers[index].position.is_long()
         and containers[index].position.fills(key.0)
-        and containers[index].position.is_on_deck() == key.1
+        and containers[index].position.is_on_deck(deck) == key.1
     }
   }
 }
@@ -115,10 +119,11 @@ spec fn is_indexed(
   place: Position,
   long_boxes: Map<(Column, Bool), Size>,
   containers: [Container],
+  deck: Tier,
 ) -> Bool {
   every column: Column {
     if place.is_long() and place.fills(column) {
-      long_boxes.get((column, place.is_on_deck())) is some(index)
+      long_boxes.get((column, place.is_on_deck(deck))) is some(index)
         and index < containers.size
         and containers[index].position.bay == place.bay
     }
@@ -137,12 +142,16 @@ pub spec fn has_distinct_names(covers: [Cover]) -> Bool {
   }
 }
 
-pub fn Ship.new() -> Ship { Ship {} }
+pub fn Ship.new(deck: Tier) -> Ship {
+  claim result.deck == deck and result.containers.is_empty() and result.covers.is_empty()
+
+  Ship { deck }
+}
 
 pub fn Ship.add_cover(edit self, take cover: Cover) {
   claim never panics
   claim @covers == if succeeds { old @covers + [cover] } else { old @covers }
-  claim @containers == old @containers
+  claim @containers == old @containers and @deck == old @deck
   claim fails == is_taken(cover.name, old @containers, old @covers)
 
   if @names.has(cover.name) { fail Conflict.repeated(cover.name) }
@@ -153,17 +162,19 @@ pub fn Ship.add_cover(edit self, take cover: Cover) {
 pub fn Ship.add_container(edit self, take container: Container) {
   claim never panics
   claim @containers == if succeeds { old @containers + [container] } else { old @containers }
-  claim @covers == old @covers
+  claim @covers == old @covers and @deck == old @deck
   claim fails
     == (is_taken(container.id, old @containers, old @covers)
-      or any other in old @containers { clash(container.position, other.position) })
+      or any other in old @containers { clash(container.position, other.position, @deck) })
 
   if @names.has(container.id) { fail Conflict.repeated(container.id) }
   if @misfit(container) is some(conflict) { fail conflict }
 
   place = container.position
   occupy(edit @occupants, place, @containers.size)
-  if place.is_long() { index_long_box(edit @long_boxes, place, @containers.size) }
+  if place.is_long() {
+    index_long_box(edit @long_boxes, place, @containers.size, @deck)
+  }
 
   @names.add(container.id)
   @containers.push(container)
@@ -181,21 +192,26 @@ fn occupy(edit occupants: Map<(Column, Tier), Size>, place: Position, index: Siz
   for column in place.columns() { occupants[(column, place.tier)] = index }
 }
 
-fn index_long_box(edit long_boxes: Map<(Column, Bool), Size>, place: Position, index: Size) {
+fn index_long_box(
+  edit long_boxes: Map<(Column, Bool), Size>,
+  place: Position,
+  index: Size,
+  deck: Tier,
+) {
   claim every key: (Column, Bool) {
-    if place.fills(key.0) and key.1 == place.is_on_deck() {
+    if place.fills(key.0) and key.1 == place.is_on_deck(deck) {
       long_boxes.get(key) == index
     } else {
       long_boxes.get(key) == (old long_boxes).get(key)
     }
   }
 
-  for column in place.columns() { long_boxes[(column, place.is_on_deck())] = index }
+  for column in place.columns() { long_boxes[(column, place.is_on_deck(deck))] = index }
 }
 
 fn Ship.misfit(self, container: Container) -> Conflict? {
   claim (result is none)
-    == every other in @containers { not clash(container.position, other.position) }
+    == every other in @containers { not clash(container.position, other.position, @deck) }
 
   place = container.position
   for column in place.columns() {
@@ -204,7 +220,7 @@ fn Ship.misfit(self, container: Container) -> Conflict? {
     }
 
     // A box stands on its corners, so one long box can't be stacked half over another.
-    if place.is_long() and @long_boxes.get((column, place.is_on_deck())) is some(index) {
+    if place.is_long() and @long_boxes.get((column, place.is_on_deck(@deck))) is some(index) {
       other = @containers[index]
       if other.position.bay != place.bay { return :staggered(container, other) }
     }

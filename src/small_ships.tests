@@ -1,22 +1,25 @@
 // Generated ships for tests. They're crowded, so that things often overlap, and may be odd in any
 // way that a plan can be, with gaps in stacks, open holds and covers that share rows.
-import ./position { Position }
+import ./position { Position, Tier }
 import ./ship { Container, Cover, Ship }
 
 pub type SmallBay = Int where 1 <= it <= 6
 pub type SmallRow = Int where 0 <= it <= 2
-pub type SmallTier = Int where 77 <= it <= 83
 
-pub data SmallBox { bay: SmallBay, row: SmallRow, tier: SmallTier, is_leaving: Bool }
+// A box's level is how many tiers it is above the deck's lowest, so it's negative in the hold.
+pub type SmallLevel = Int where -3 <= it <= 3
+pub type SmallDeck = Tier where 4 <= it <= 96  // This leaves room for every level.
+
+pub data SmallBox { bay: SmallBay, row: SmallRow, level: SmallLevel, is_leaving: Bool }
 pub data SmallCover { bays: (SmallBay, SmallBay), rows: List<SmallRow> } where rows.size > 0
 
 // Cargo leaves at HERE. A box that the ship refuses is left ashore.
-pub fn small_ship(boxes: [SmallBox], covers: [SmallCover]) -> Ship {
-  var ship = Ship()
+pub fn small_ship(boxes: [SmallBox], covers: [SmallCover], deck: SmallDeck) -> Ship {
+  var ship = Ship(deck)
   for index, box in boxes {
     ship.add_container(Container {
       id: "B{index}",
-      position: Position { bay: box.bay, row: box.row, tier: box.tier },
+      position: Position { bay: box.bay, row: box.row, tier: deck + box.level },
       destination: if box.is_leaving { "HERE" } else { "ON" },
     }) catch _ {}
   }

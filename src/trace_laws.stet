@@ -70,7 +70,7 @@ spec fn is_blocked_cargo(ship: Ship, here: Str, restow: Container, cargo: Contai
 }
 
 spec fn is_way_down(ship: Ship, top: Container, via: [Piece], bottom: Piece) -> Bool {
-  leads_down(top, via, bottom) and every step in via { step.is_on(ship) }
+  leads_down(top, via, bottom, ship.deck) and every step in via { step.is_on(ship) }
 }
 
 // Each step goes down, so no way has more steps than the restow's height.
@@ -84,22 +84,22 @@ proof fn blocked_cargo_is_within_reach(
 ) {
   require ship.containers.has(cargo), cargo.destination == here, blocks(ship, upper, cargo)
   require lifts(ship, here) returns _
-  require steps + upper.height() <= Piece.container(restow).height()
+  require steps + upper.height(ship.deck) <= Piece.container(restow).height(ship.deck)
   require upper == :container(restow)
     or (comes_off(lifts(ship, here), upper)
       and is_within(lifts(ship, here), restow, upper, steps - 1))
-  decreases upper.height()
+  decreases upper.height(ship.deck)
 
   claim any total: Size {
     is_within(lifts(ship, here), restow, :container(cargo), total)
   }
 
-  prove if is_over(upper, :container(cargo)) {
+  prove if is_over(upper, :container(cargo), ship.deck) {
     is_within(lifts(ship, here), restow, :container(cargo), steps)
   }
 
   prove every lower: Piece {
-    if lower.is_on(ship) and is_over(upper, lower) and blocks(ship, lower, cargo) {
+    if lower.is_on(ship) and is_over(upper, lower, ship.deck) and blocks(ship, lower, cargo) {
       any total: Size {
         is_within(lifts(ship, here), restow, :container(cargo), total)
       }

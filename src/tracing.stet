@@ -3,7 +3,7 @@ part proofs/tracing
 
 import ./count { Lifts, comes_off, is_over }
 import ./piece { Piece }
-import ./position { Column }
+import ./position { Column, Tier }
 import ./ship { Container, has_distinct_ids }
 
 // The restow is over the first piece in `via`, each of those is over the next, and the last is over
@@ -11,9 +11,9 @@ import ./ship { Container, has_distinct_ids }
 pub data Route { via: List<Piece>, cargo: List<Container> }
 
 // Whether `top` is over the first piece in `via`, and so on down to `bottom`.
-pub spec fn leads_down(top: Container, via: [Piece], bottom: Piece) -> Bool {
-  last = via.last() else return is_over(:container(top), bottom)
-  is_over(last, bottom) and leads_down(top, via[..via.size - 1], last)
+pub spec fn leads_down(top: Container, via: [Piece], bottom: Piece, deck: Tier) -> Bool {
+  last = via.last() else return is_over(:container(top), bottom, deck)
+  is_over(last, bottom, deck) and leads_down(top, via[..via.size - 1], last, deck)
 }
 
 // Whether there's a way down from `top` to `bottom` through no more than `steps` lifted pieces.
@@ -21,17 +21,21 @@ pub spec fn is_within(lifts: Lifts, top: Container, bottom: Piece, steps: Int) -
   decreases steps + 1
 
   if steps < 0 { return false }
-  is_over(:container(top), bottom) or any last: Piece {
-    comes_off(lifts, last) and is_over(last, bottom) and is_within(lifts, top, last, steps - 1)
+  is_over(:container(top), bottom, lifts.deck) or any last: Piece {
+    comes_off(lifts, last)
+      and is_over(last, bottom, lifts.deck)
+      and is_within(lifts, top, last, steps - 1)
   }
 }
 
 pub type Tracer {
   pub readonly lifts: ProofOnly<Lifts>,
+  deck: Tier,
   lifted: List<Piece>,  // The cargo comes first.
   cargo_count: Size,
   by_column: Map<Column, List<Size>>,  // Indexes into `lifted`.
 }
+  claim @deck == @lifts.deck
   claim every piece: Piece { @lifted.has(piece) == comes_off(@lifts, piece) }
   claim @cargo_count == @lifts.cargo.size and @cargo_count <= @lifted.size
   claim every index in 0..@cargo_count { @lifted[index] == :container(@lifts.cargo[index]) }
@@ -56,7 +60,13 @@ pub fn Tracer.new(lifts: Lifts) -> Tracer {
   lifted.append(lifts.covers.map(cover => Piece.cover(cover)))
 
   by_column = index_by_column(lifted)
-  Tracer { lifts: proof_only(lifts), lifted, cargo_count: lifts.cargo.size, by_column }
+  Tracer {
+    lifts: proof_only(lifts),
+    deck: lifts.deck,
+    lifted,
+    cargo_count: lifts.cargo.size,
+    by_column,
+  }
 }
 
 fn index_by_column(pieces: [Piece]) -> Map<Column, List<Size>> {
@@ -84,7 +94,7 @@ pub spec fn is_real(route: Route, restow: Container, lifts: Lifts) -> Bool {
   route.cargo.size > 0
     and route.via.all(step => comes_off(lifts, step))
     and every cargo in route.cargo {
-      lifts.cargo.has(cargo) and leads_down(restow, route.via, :container(cargo))
+      lifts.cargo.has(cargo) and leads_down(restow, route.via, :container(cargo), lifts.deck)
     }
 }
 
@@ -174,12 +184,12 @@ fn Tracer.lifted_under(self, upper: Piece) -> List<Size> {
 
   upper.columns().flat_map(column => {
     indexes = @by_column.get(column) else panic("only a piece that's lifted can be traced")
-    indexes.filter(index => @lifted[index].height() < upper.height())
+    indexes.filter(index => @lifted[index].height(@deck) < upper.height(@deck))
   })
 }
 
 spec fn Tracer.is_under(self, index: Size, upper: Piece) -> Bool {
-  index < @lifted.size and is_over(upper, @lifted[index])
+  index < @lifted.size and is_over(upper, @lifted[index], @deck)
 }
 
 // Returns those that hadn't been seen.

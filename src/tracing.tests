@@ -1,6 +1,6 @@
 import ./plan
 import ./ship { Ship }
-import ./small_ships { SmallBox, SmallCover, small_ship }
+import ./small_ships { SmallBox, SmallCover, SmallDeck, small_ship }
 
 test "a deck box is traced through a cover and a long box" {
   ship = plan.parse("cover H 03 01,03\nbox X 010102 HERE\nbox LONG 020104 ON\nbox DECK 030382 ON")
@@ -25,7 +25,7 @@ test "a box on two covers is traced through the one that's straight over the car
 
 // A restow blocks some cargo if it would have to be lifted for that cargo alone.
 fn blocks(ship: Ship, restow: Container, cargo: Container) -> Bool {
-  var alone = Ship()
+  var alone = Ship(ship.deck)
   for cover in ship.covers { alone.add_cover(cover) }
   for container in ship.containers {
     alone.add_container(Container { ..container, destination: container.id })
@@ -37,8 +37,9 @@ fn blocks(ship: Ship, restow: Container, cargo: Container) -> Bool {
 test "each restow is traced to all the cargo that it blocks, once, by the fewest real steps" (
   boxes: [SmallBox; 24],
   covers: List<SmallCover>,
+  deck: SmallDeck,
 ) {
-  ship = small_ship(boxes, covers)
+  ship = small_ship(boxes, covers, deck)
   lifts = count.lifts(ship, "HERE")
   tracer = Tracer(lifts)
   for restow in lifts.restows {
@@ -48,17 +49,17 @@ test "each restow is traced to all the cargo that it blocks, once, by the fewest
     expect not traced.is_empty()
     expect traced.sorted() == blocked.sorted()
     for route in routes {
-      expect_real_steps(restow, route)
+      expect_real_steps(ship, restow, route)
       expect_no_shortcut(ship, restow, route)
     }
   }
 }
 
-fn expect_real_steps(restow: Container, route: Route) {
+fn expect_real_steps(ship: Ship, restow: Container, route: Route) {
   for cargo in route.cargo {
     steps = [Piece.container(restow)] + route.via + [Piece.container(cargo)]
     for at in 1..steps.size {
-      expect steps[at - 1].height() > steps[at].height()
+      expect steps[at - 1].height(ship.deck) > steps[at].height(ship.deck)
       expect steps[at - 1].columns().any(column => steps[at].columns().has(column))
     }
   }
@@ -68,7 +69,8 @@ fn expect_no_shortcut(ship: Ship, restow: Container, route: Route) {
   var reached: List<Piece> = [:container(restow)]
   for _ in route.via {
     reached = piece.bottom_up(ship).filter(lower => reached.any(upper => {
-      upper.height() > lower.height() and upper.columns().any(column => lower.columns().has(column))
+      upper.height(ship.deck) > lower.height(ship.deck)
+        and upper.columns().any(column => lower.columns().has(column))
     }))
 
     expect not route.cargo.any(cargo => reached.has(:container(cargo)))

@@ -37,8 +37,8 @@ proof fn path_leads_down(tracer: Tracer, restow: Container, path: [Size]) {
   require tracer.is_path(restow, path)
 
   claim every bottom: Piece {
-    if is_over(tracer.end_of(restow, path), bottom) {
-      leads_down(restow, path.map(index => tracer.lifted[index]), bottom)
+    if is_over(tracer.end_of(restow, path), bottom, tracer.deck) {
+      leads_down(restow, path.map(index => tracer.lifted[index]), bottom, tracer.deck)
     }
   }
 
