@@ -199,3 +199,32 @@ test "trial runs just if make can print every one of its ships" with scenarios {
     }
   })
 }
+
+const low_deck: Str = """
+  cover H 02 01,03
+  box COFFEE 020102 NLRTM
+  box TOYS 020172 DEHAM
+  box SHOES 020372 DEHAM
+  box BOOKS 020374 DEHAM
+  """
+
+test "a deck that's numbered from 72 isn't taken for the hold" with scenarios {
+  expected = """
+    NLRTM: 1 container leaving, 1 hatch cover to lift
+    Restows: 3
+      TOYS at 020172
+      SHOES at 020372
+      BOOKS at 020374
+
+    """
+  with_tool(() => {
+    expect run_command("count - --port NLRTM", input: low_deck) == CommandResult {
+      exit_code: 1,
+      stderr: "restows: line 3: tier 72 is too high for a hold, so add a 'deck TIER' line "
+        + "to say where the deck begins\n",
+    }
+
+    expect run_command("count - --port NLRTM", input: "deck 72\n{low_deck}")
+      == CommandResult { stdout: expected }
+  })
+}
