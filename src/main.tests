@@ -1,4 +1,7 @@
 import server/scenarios { CommandResult, run_command, write_file }
+import ./position { Position }
+import ./ship { Container }
+import ./small_ships { SmallBox, SmallCover, SmallDeck, small_ship }
 
 const example: [u8] = embed "../examples/bay.plan"
 
@@ -226,5 +229,83 @@ test "a deck that's numbered from 72 isn't taken for the hold" with scenarios {
 
     expect run_command("count - --port NLRTM", input: "deck 72\n{low_deck}")
       == CommandResult { stdout: expected }
+  })
+}
+
+// One way to number a ship's tiers. The hold's highest is `hold_top`, and the deck's lowest `deck`.
+data Numbering { hold_top: Int, deck: SmallDeck } where 3 <= hold_top < deck
+
+const usual_numbering = Numbering { hold_top: 6, deck: 80 }
+
+fn Numbering.boxes(self, drawn: Ship) -> List<Container> {
+  drawn.containers.map(box => {
+    level = box.position.tier - drawn.deck
+    tier = if level >= 0 { @deck + level } else { @hold_top + 1 + level }
+    Container { ..box, position: Position { ..box.position, tier } }
+  })
+}
+
+// The boxes come first, and there's no `deck` line.
+fn Numbering.lines(self, drawn: Ship) -> List<Text> {
+  @boxes(drawn).map(box => "box {box.id} {box.position} {box.destination}")
+    + drawn.covers.map(cover => {
+      "cover {cover.name} {cover.first_bay}-{cover.last_bay} {cover.rows.map(row => "{row}").join(",")}"
+    })
+}
+
+// What a command prints for the ship as it's usually numbered, with this numbering's positions.
+fn Numbering.right_answer(self, drawn: Ship, command: Str) -> CommandResult {
+  usual = run_command(command, input: usual_numbering.lines(drawn).join("\n"))
+  expect usual.exit_code == 0
+
+  var stdout = usual.stdout
+  usual_boxes = usual_numbering.boxes(drawn)
+  for index, box in @boxes(drawn) { stdout = stdout.replace("{usual_boxes[index]}", "{box}") }
+  CommandResult { stdout }
+}
+
+const commands: List<Text> = ["count - --port HERE", "compare - --port HERE --all"]
+
+test "wherever a plan says that its deck begins, only the printed positions change" (
+  boxes: [SmallBox; 16],
+  covers: List<SmallCover>,
+  deck: SmallDeck,
+  gap: u8,
+  deck_line: u8,
+) with scenarios {
+  drawn = small_ship(boxes, covers, 80)
+  numbering = Numbering { hold_top: max(deck - 1 - gap, 3), deck }
+  var lines = numbering.lines(drawn)
+  lines.insert(deck_line % (lines.size + 1), "deck {deck}")
+  with_tool(() => {
+    for command in commands {
+      expect run_command(command, input: lines.join("\n")) == numbering.right_answer(drawn, command)
+    }
+  })
+}
+
+type LowDeck = Int where 50 <= it <= 80
+type LowHoldTop = Int where 3 <= it <= 49
+
+test "a plan that doesn't say is billed rightly, or refused at the first box that's in doubt" (
+  boxes: [SmallBox; 16],
+  covers: List<SmallCover>,
+  deck: LowDeck,
+  hold_top: LowHoldTop,
+) with scenarios {
+  drawn = small_ship(boxes, covers, 80)
+  numbering = Numbering { hold_top, deck }
+  in_doubt = numbering.boxes(drawn).find_where(box => deck <= box.position.tier < 80)
+  with_tool(() => {
+    for command in commands {
+      answer = run_command(command, input: numbering.lines(drawn).join("\n"))
+      if in_doubt is some(index) {
+        expect answer.exit_code == 1 and answer.stdout == ""
+        expect answer.stderr.starts_with("restows: line {index + 1}: ")
+        expect answer.stderr.contains("add a 'deck TIER' line")
+      } else {
+        expect answer == numbering.right_answer(drawn, command)
+      }
+    }
   })
 }
