@@ -1,7 +1,7 @@
 # Notes
 
 ## Open questions
-- **Where does the deck begin?** The spec doesn't say how positions are numbered. We use the usual bay, row and tier, with tiers from 80 up on deck. Some very large ships number their decks from 72, and such a plan has to be renumbered first, or its lowest deck tiers are taken for the hold.
+None.
 
 ## Rules that must always hold
 1. A container is billed once, however many others it blocks.
@@ -10,12 +10,13 @@
 4. Nobody pays for a needless lift: every restow can be traced down to cargo that leaves here.
 5. The old and new counts agree on deck stacks of equal-length boxes when no hatch needs opening. That goes for each such stack whose own hatch stays shut, whatever happens elsewhere on the ship.
 6. Whatever the old count billed, the new one bills too, so the extra lifts are the whole difference.
+7. Rules 1 to 6 hold wherever the deck begins. Moving the `deck` line and every deck box up or down by the same number of tiers, with the hold still beneath them, changes nothing but the positions that are printed.
 
 ## Other rules
 - Ids, cover names and ports have letters, digits, `-` and `_`. They're compared and printed in capitals.
 - A plan's lines end with LF or CR LF. Any other line break between its words, such as CR alone, is a mistake, even in a comment.
 - A plan needs no closing line.
-- A plan is refused at its first mistake, and nothing is counted. Mistakes include a name that's used twice, even by a box and a cover, and two boxes in one place.
+- A plan is refused at its first mistake, and nothing is counted. A bad or second `deck` line comes first, wherever it is. Mistakes include a name that's used twice, even by a box and a cover, and two boxes in one place.
 - A plan is refused if two long boxes in one row overlap by half, as in bays 02 and 04, unless one is on deck and the other in the hold. They couldn't be stacked, and they would break rule 5.
 - A gap in a stack, an odd tier and a short box on a long one are all accepted. A box is in the way of all that's below it, even across a gap.
 - Lifting a cover is reported beside the count, and isn't billed.

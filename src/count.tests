@@ -55,8 +55,9 @@ test "a stack across two covers comes off for either, without opening the other"
 }
 
 test "the last bay, row and tiers" {
-  expect billed("cover H 998 98,99; box X 9999979 HERE; box A 9979880 ON; box B 9989999 ON")
-    == "A B"
+  expect billed(
+    "deck 80; cover H 998 98,99; box X 9999979 HERE; box A 9979880 ON; box B 9989999 ON"
+  ) == "A B"
 }
 
 test "a cover is lifted once, in any bay, however much cargo is under it" {
@@ -67,4 +68,11 @@ test "a cover is lifted once, in any bay, however much cargo is under it" {
   )
   expect found.cargo.map(container => container.id) == ["A", "B", "C"]
   expect found.covers.map(cover => cover.name) == ["H"]
+}
+
+test "the lowest deck has no hold, and the highest has one tier" {
+  ship = "cover H 02 01,03; box X 020101 HERE; box A 020398 ON; box B 020399 ON"
+  expect billed("deck 1; {ship}") == ""
+  expect billed("deck 2; {ship}") == "A B"
+  expect billed("deck 99; {ship}") == "B"
 }

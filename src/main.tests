@@ -135,6 +135,8 @@ test "a long list of cargo is cut short, except with --all" with scenarios {
 test "a made-up plan can be compared" with scenarios {
   with_tool(() => {
     made = run_command("make --plain --seed 3")
+    expect not made.stdout.contains("deck")
+
     compared = run_command("compare - --port NLRTM", input: made.stdout)
     expect compared.stdout.ends_with("Extra lifts: 0\n")
     expect not compared.stdout.contains("New count: 0")
@@ -229,6 +231,49 @@ test "a deck that's numbered from 72 isn't taken for the hold" with scenarios {
 
     expect run_command("count - --port NLRTM", input: "deck 72\n{low_deck}")
       == CommandResult { stdout: expected }
+  })
+}
+
+test "cargo on a low deck lifts no cover" with scenarios {
+  input = """
+    cover H 02 01,03
+    box TEA 020172 NLRTM
+    box TOYS 020174 DEHAM
+    box SHOES 020372 DEHAM
+    box BOOKS 020382 DEHAM
+    deck 72 # a very large ship
+    """
+  expected = """
+    NLRTM: 1 container leaving, 0 hatch covers to lift
+    Old count: 1
+    New count: 1
+    Extra lifts: 0
+
+    """
+  with_tool(() => {
+    expect run_command("compare - --port NLRTM", input: input) == CommandResult { stdout: expected }
+  })
+}
+
+test "under a high deck, tier 80 is in the hold" with scenarios {
+  input = """
+    deck 82
+    cover H 02 01,03
+    box COFFEE 020180 NLRTM
+    box PAPER 020378 DEHAM
+    box SHOES 020382 DEHAM
+    """
+  expected = """
+    NLRTM: 1 container leaving, 1 hatch cover to lift
+    Old count: 0
+    New count: 1
+    Extra lifts: 1
+      SHOES at 020382
+        is over cover H, which is over COFFEE at 020180
+
+    """
+  with_tool(() => {
+    expect run_command("compare - --port NLRTM", input: input) == CommandResult { stdout: expected }
   })
 }
 

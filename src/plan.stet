@@ -1,8 +1,11 @@
-// A stowage plan as text, with a line for each cover and each container.
+// A stowage plan as text. It has a line for each cover and each container, and may have one for the
+// deck.
 import unicode
 import ./old_module { OldModule }
-import ./position { Bay, Row, usual_deck }
+import ./position { Bay, Row, Tier, usual_deck }
 import ./ship { Container, Cover, Name, Ship }
+
+const highest_hold_tier = 49  // A `deck` line lifts this limit.
 
 pub data BadLine { number: Int, reason: Text }
 
@@ -10,6 +13,10 @@ type Mistake { reason: Text }
 
 pub fn format(on_board: Ship) -> Text {
   var text = ""
+  if on_board.deck != usual_deck or on_board.containers.any(needs_deck_line) {
+    text.add("deck {on_board.deck}\n")
+  }
+
   for cover in on_board.covers {
     bays = "{cover.first_bay.zero_pad(2)}-{cover.last_bay.zero_pad(2)}"
     rows = cover.rows.map(row => row.zero_pad(2)).join(",")
@@ -24,9 +31,20 @@ pub fn format(on_board: Ship) -> Text {
 }
 
 pub fn parse(plan: Str) -> Ship {
-  var on_board = Ship(usual_deck)
-  for index, line in plan.trim_prefix("\u{feff}").lines() {
-    add_line(edit on_board, line) catch e {
+  lines = plan.trim_prefix("\u{feff}").lines()
+
+  // The other lines can't be judged without the deck, so it's read first.
+  var deck: Tier? = none
+  read_each(lines, line => read_deck(edit deck, line))
+
+  var on_board = Ship(deck else usual_deck)
+  read_each(lines, line => add_line(edit on_board, line, is_deck_given: deck is not none))
+  on_board
+}
+
+fn read_each(lines: [Str], read_line: fn(Str) fails Mistake | ship.Conflict) {
+  for index, line in lines {
+    read_line(line) catch e {
       reason = match e {
         Mistake(mistake) => mistake.reason
         ship.Conflict(conflict) => "{conflict}"
@@ -35,22 +53,56 @@ pub fn parse(plan: Str) -> Ship {
       fail BadLine { number: index + 1, reason }
     }
   }
-
-  on_board
 }
 
-fn add_line(edit on_board: Ship, line: Str) {
-  // An editor may show this as several lines, and a comment on one would hide the rest.
-  if unicode.trim(line).chars.any(is_line_break) {
-    fail Mistake { reason: "lines have to end with LF or CR LF" }
+fn read_deck(edit deck: Tier?, line: Str) {
+  (content, _comment) = line.cut('#')
+  if content.words().first() != "deck" { return }
+
+  if deck is not none {
+    fail Mistake { reason: "a plan may only have one 'deck' line" }
   }
+
+  [_, tier] = content.words().list() else {
+    check_line_breaks(line)  // If it has run into the next line, that's the thing to mend.
+    fail Mistake { reason: "expected 'deck TIER'" }
+  }
+
+  deck = parse_tier(tier)
+}
+
+fn add_line(edit on_board: Ship, line: Str, is_deck_given: Bool) {
+  check_line_breaks(line)
 
   (content, _comment) = line.cut('#')
   match content.words().list() {
-    [] => {}
-    ["box", id, code, destination] => on_board.add_container(parse_box(id, code, destination))
+    [] | ["deck", _] => {}
+    ["box", id, code, destination] => {
+      box = parse_box(id, code, destination)
+      if not is_deck_given and needs_deck_line(box) {
+        fail Mistake {
+          reason: "tier {box.position.tier} is too high for a hold, so add a 'deck TIER' line "
+            + "to say where the deck begins",
+        }
+      }
+
+      on_board.add_container(box)
+    }
     ["cover", name, bays, rows] => on_board.add_cover(parse_cover(name, bays, rows))
-    else => fail Mistake { reason: "expected 'box ID POSITION PORT' or 'cover NAME BAYS ROWS'" }
+    else => fail Mistake {
+      reason: "expected 'box ID POSITION PORT' or 'cover NAME BAYS ROWS' or 'deck TIER'",
+    }
+  }
+}
+
+// It's beneath the usual deck, but no hold is that deep.
+fn needs_deck_line(box: Container) -> Bool { highest_hold_tier < box.position.tier < usual_deck }
+
+// An editor may show a line with a break in it as several, and a comment on one would hide the
+// rest.
+fn check_line_breaks(line: Str) {
+  if unicode.trim(line).chars.any(is_line_break) {
+    fail Mistake { reason: "lines have to end with LF or CR LF" }
   }
 }
 
@@ -85,4 +137,9 @@ fn parse_bay(text: Str) -> Bay {
 fn parse_row(text: Str) -> Row {
   if text.parse_digits(10) is some(number) and Row.of(number) is some(row) { return row }
   fail Mistake { reason: "'{text}' isn't a row from 00 to 99" }
+}
+
+fn parse_tier(text: Str) -> Tier {
+  if text.parse_digits(10) is some(number) and Tier.of(number) is some(tier) { return tier }
+  fail Mistake { reason: "'{text}' isn't a tier from 01 to 99" }
 }

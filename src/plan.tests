@@ -1,5 +1,5 @@
 import ./position { Position }
-import ./small_ships { SmallBox, SmallCover, small_ship }
+import ./small_ships { SmallBox, SmallCover, SmallDeck, small_ship }
 
 test "a plan has covers and boxes, among comments and blank lines" {
   parsed = parse("\u{feff}# Bay 2\r\ncover h1 01-03 02,00\r\n\r\n\tbox  a1 0020082 nlrtm # reefer")
@@ -17,7 +17,7 @@ expect parse("cover H 06 1").covers == [Cover { name: "H", first_bay: 6, last_ba
 
 test "a mistake is reported with its line" {
   (line, reason) = each(
-    ("box B 010184", "expected 'box ID POSITION PORT' or 'cover NAME BAYS ROWS'"),
+    ("box B 010184", "expected 'box ID POSITION PORT' or 'cover NAME BAYS ROWS' or 'deck TIER'"),
     ("box B 1-1-84 ON", "a position is six or seven digits, for bay, row and tier"),
     ("box B 010100 ON", "tiers are numbered from 01"),
     ("box B 010184 O.N", "'O.N' may only have letters, digits, - and _"),
@@ -28,6 +28,14 @@ test "a mistake is reported with its line" {
     ("cover H 01- 01", "'' isn't a bay from 01 to 999"),
     ("cover H 00 01", "'00' isn't a bay from 01 to 999"),
     ("cover H 02 01,100", "'100' isn't a row from 00 to 99"),
+    ("deck", "expected 'deck TIER'"),
+    ("deck # 72", "expected 'deck TIER'"),
+    ("deck 72 74", "expected 'deck TIER'"),
+    ("deck 72\rbox B 010184 ON", "lines have to end with LF or CR LF"),
+    ("deck 72 # Bay 1\rbox B 010184 ON", "lines have to end with LF or CR LF"),
+    ("deck 00", "'00' isn't a tier from 01 to 99"),
+    ("deck 100", "'100' isn't a tier from 01 to 99"),
+    ("deck +72", "'+72' isn't a tier from 01 to 99"),
   )
   _ = parse("box A 010182 ON\n\n{line}") catch e {
     expect e == BadLine { number: 3, reason }
@@ -42,9 +50,63 @@ expect parse("box A 020182 ON\nbox B 040184 ON") fails BadLine {
   reason: "B at 040184 and A at 020182 are long boxes that don't line up",
 }
 
-test "a plan reads back as it was written" (boxes: List<SmallBox>, covers: List<SmallCover>) {
-  written = small_ship(boxes, covers, 80)
+test "the deck begins at 80, unless a line says otherwise" {
+  expect parse("box deck 010182 deck # deck 72").deck == 80
+  expect parse("\u{feff}deck 072\r\nbox A 010182 ON").deck == 72
+
+  tier = each(1..=99)
+  expect parse("box A 010182 ON\n\tdeck  {tier}# deck 5").deck == tier
+}
+
+test "a box at a tier from 50 to 79 needs a deck line, and any will do" {
+  tier = each(1..=99)
+  plan = "cover H 01 01\nbox A 0101{tier.zero_pad(2)} ON"
+  if 50 <= tier <= 79 {
+    expect parse(plan) fails BadLine { number: 2, .. }
+  } else {
+    expect parse(plan).containers.size == 1
+  }
+
+  for deck in [1, 72, 80, 99] { expect parse("{plan}\ndeck {deck}").containers.size == 1 }
+}
+
+test "a box that needs a deck line is reported in its turn" {
+  expect parse("junk\nbox A 010172 ON") fails BadLine { number: 1, .. }
+  expect parse("box A 010172 ON\njunk") fails BadLine { number: 1, .. }
+}
+
+test "the first mistake in a deck line is reported ahead of any other" {
+  other = each("junk", "box A 010172 ON", "box A 010100 ON", "# Bay 1\rbox A 010182 ON")
+  wrong = each("deck", "deck 0", "deck 72 74")
+  expect parse("{other}\n{wrong}\ndeck 72\n{wrong}") fails BadLine { number: 2, .. }
+  expect parse("{other}\ndeck 72\n{wrong}\n{wrong}") fails BadLine { number: 3, .. }
+}
+
+expect parse("deck 72\nbox A 020172 ON\nbox A 020174 ON\ndeck 72") fails BadLine {
+  number: 4,
+  reason: "a plan may only have one 'deck' line",
+}
+
+// A break in its comment leaves the deck known, so that mistake waits its turn.
+expect parse("junk\ndeck 72 # Bay 1\rbox A 010182 ON") fails BadLine { number: 1, .. }
+
+test "a deck line says which of the long boxes before it have to line up" {
+  expect parse("box A 020172 ON\nbox B 040182 ON\ndeck 72") fails BadLine {
+    number: 2,
+    reason: "B at 040182 and A at 020172 are long boxes that don't line up",
+  }
+
+  expect parse("box A 020180 ON\nbox B 040182 ON\ndeck 82").containers.size == 2
+}
+
+test "a plan reads back as it was written" (
+  boxes: List<SmallBox>,
+  covers: List<SmallCover>,
+  deck: SmallDeck,
+) {
+  written = small_ship(boxes, covers, each(80, deck))
   parsed = parse(format(written))
+  expect parsed.deck == written.deck
   expect parsed.containers == written.containers and parsed.covers == written.covers
 }
 
