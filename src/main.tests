@@ -354,3 +354,13 @@ test "a plan that doesn't say is billed rightly, or refused at the first box tha
     }
   })
 }
+
+const refused_as_empty = CommandResult { exit_code: 1, stderr: "restows: the plan is empty\n" }
+
+test "a plan that make failed to write isn't billed as an empty ship" with scenarios {
+  with_tool(() => {
+    made = run_command("make --tiers 10")
+    expect made.exit_code == 2
+    expect run_command("count - --port NLRTM", input: made.stdout) == refused_as_empty
+  })
+}
