@@ -364,3 +364,43 @@ test "a plan that make failed to write isn't billed as an empty ship" with scena
     expect run_command("count - --port NLRTM", input: made.stdout) == refused_as_empty
   })
 }
+
+table PlanLine | text: Str {
+  blank        | ""
+  spaces       | " \t\r"
+  comment      | "# box A 010182 HERE"
+  deck         | "deck 72"
+  cover        | "cover H 02 01,03"
+  box          | "box A 010182 HERE"
+  junk         | "junk"
+}
+
+test "a plan is billed just if it has a box or a cover, and no mistake" (
+  drawn: List<PlanLine>,
+  has_byte_order_mark: Bool,
+) with scenarios {
+  lines = Set.of(drawn).keys()  // A repeat would be a mistake of its own.
+  start = if has_byte_order_mark { "\u{feff}" } else { "" }
+  input = start + lines.map(line => line.text).join("\n")
+  with_tool(() => {
+    for command in commands {
+      answer = run_command(command, input: input)
+      if lines.find(:junk) is some(index) {
+        expect answer.exit_code == 1 and answer.stdout == ""
+        expect answer.stderr.starts_with("restows: line {index + 1}: ")
+      } else if lines.has(:box) or lines.has(:cover) {
+        expect answer.exit_code == 0 and answer.stdout.starts_with("HERE: ")
+      } else {
+        expect answer == refused_as_empty
+      }
+    }
+  })
+}
+
+test "a plan with only covers is an empty ship" with scenarios {
+  with_tool(() => {
+    expect run_command("count - --port NLRTM", input: "cover H 02 01,03\n") == CommandResult {
+      stdout: "NLRTM: 0 containers leaving, 0 hatch covers to lift\nRestows: 0\n",
+    }
+  })
+}

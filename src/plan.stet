@@ -31,6 +31,8 @@ pub fn format(on_board: Ship) -> Text {
 }
 
 pub fn parse(plan: Str) -> Ship {
+  claim if succeeds { result.containers.size + result.covers.size > 0 }
+
   lines = plan.trim_prefix("\u{feff}").lines()
 
   // The other lines can't be judged without the deck, so it's read first.
