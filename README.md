@@ -26,7 +26,7 @@ A line of a trace names up to three containers of cargo, or all of them with `--
 | See the counts agree, with equal lengths and hatches shut | `tmp/main trial --plain` |
 | Print a made-up ship's plan | `tmp/main make --seed 7 --bays 24 --rows 23 --tiers 9` |
 
-Each command has `--help`. The exit code is 1 for a mistake in a plan, and 2 for a wrong option or a failure to read or write.
+Each command has `--help`. The exit code is 1 for a plan that has a mistake or is empty, and 2 for a wrong option or a failure to read or write.
 
 ## Plans
 A plan is a text file, or `-` for standard input. Its lines can be in any order, and `#` begins a comment.
@@ -40,6 +40,8 @@ A position is a bay (two or three digits), a row (two) and a tier (two). A 20-fo
 A plan may have one `deck` line, whose tier is a number from 1 to 99, in digits. That tier and those above it are on deck, and the covers lie just beneath it. Every rule about the deck or the hold goes by that line, also for the boxes that come before it. Positions are printed as the plan numbers them.
 - With no `deck` line the deck begins at 80, and a box at a tier from 50 to 79 is a mistake, since no hold is that deep. With one, even `deck 80`, those tiers are accepted.
 - A `deck` line with a bad tier, or too few or too many words, is a mistake. So is a second one, even with the same tier. The first such mistake is reported ahead of any other.
+
+A plan with no box, no cover and no other mistake is refused as empty. One with only covers is an empty ship, and has no restows.
 
 A plan has no closing line, so one that's cut short may go unnoticed. Boxes after the cut are left out, and one that's cut inside its port, as in `box B 010184 NLR`, is taken to stay on board.
 

@@ -7,7 +7,7 @@ fn billed(lines: Str) -> Text {
   lifts_for(lines).restows.map(container => container.id).join(" ")
 }
 
-expect billed("") == ""
+expect lifts(Ship(80), "HERE").restows.is_empty()
 
 test "only what stays above the cargo is billed, and only once" {
   expect billed("box D 010188 ON; box A 010182 HERE; box C 010186 HERE; box B 010184 ON") == "D B"

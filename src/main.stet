@@ -100,6 +100,7 @@ fn main() -> u8 {
     return match e {
       plan.BadLine(line) =>
         io.report(1, "restows: line {line.number}: {system.unquoted_line(line.reason)}")
+      plan.Empty(_) => io.report(1, "restows: the plan is empty")
       cli.Error(error) => cli.report(error)
       io.Error(reason) => io.report(2, "restows: {reason}")
     }

@@ -8,6 +8,7 @@ import ./ship { Container, Cover, Name, Ship }
 const highest_hold_tier = 49  // A `deck` line lifts this limit.
 
 pub data BadLine { number: Int, reason: Text }
+pub data Empty {}
 
 type Mistake { reason: Text }
 
@@ -41,6 +42,9 @@ pub fn parse(plan: Str) -> Ship {
 
   var on_board = Ship(deck else usual_deck)
   read_each(lines, line => add_line(edit on_board, line, is_deck_given: deck is not none))
+
+  // This is what comes from a pipe whose writer failed. A ship with no cargo still has covers.
+  if on_board.containers.is_empty() and on_board.covers.is_empty() { fail Empty {} }
   on_board
 }
 

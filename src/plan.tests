@@ -12,7 +12,8 @@ test "a plan has covers and boxes, among comments and blank lines" {
 // A break that has nothing after it, or nothing before it, hides nothing.
 expect parse("# Bay 1\r\r\n\u{c}box A 010182 ON\r").containers.size == 1
 
-expect parse("").containers.is_empty()
+expect parse("") fails Empty {}
+expect parse("# nothing was written\n\ndeck 72\n") fails Empty {}
 expect parse("cover H 06 1").covers == [Cover { name: "H", first_bay: 6, last_bay: 6, rows: [1] }]
 
 test "a mistake is reported with its line" {
@@ -38,7 +39,7 @@ test "a mistake is reported with its line" {
     ("deck +72", "'+72' isn't a tier from 01 to 99"),
   )
   _ = parse("box A 010182 ON\n\n{line}") catch e {
-    expect e == BadLine { number: 3, reason }
+    expect e is BadLine(bad) and bad == BadLine { number: 3, reason }
     return
   }
 
@@ -105,6 +106,11 @@ test "a plan reads back as it was written" (
   deck: SmallDeck,
 ) {
   written = small_ship(boxes, covers, each(80, deck))
+  if boxes.is_empty() and covers.is_empty() {
+    expect parse(format(written)) fails Empty {}
+    return
+  }
+
   parsed = parse(format(written))
   expect parsed.deck == written.deck
   expect parsed.containers == written.containers and parsed.covers == written.covers
@@ -151,7 +157,11 @@ test "no box or cover is dropped, however the lines end" (lines: [Line; 4]) {
   }
 
   parsed = parse(plan) catch e {
-    expect lines.find_where(line => not line.ending.is_allowed) == e.number - 1
+    match e {
+      BadLine(bad) => expect lines.find_where(line => not line.ending.is_allowed) == bad.number - 1
+      Empty(_) => expect lines.all(line => line.kind is :comment)
+    }
+
     return
   }
 
