@@ -46,13 +46,14 @@ A plan with no box, no cover and no other mistake is refused as empty. One with 
 A plan has no closing line, so one that's cut short may go unnoticed. Boxes after the cut are left out, and one that's cut inside its port, as in `box B 010184 NLR`, is taken to stay on board.
 
 ## How far to trust it
-**Proved of the count,** for every ship and port (src/count.stet and src/laws.stet):
+**Proved of the count,** for every ship, deck and port (src/count.stet, src/laws.stet and src/deck_laws.stet):
 - It finds exactly the cargo that leaves, and the restows and covers that the rule above gives.
 - No container or cover is counted twice, and no container that leaves at this port is a restow.
 - Nothing that's left on board is over anything that's lifted.
 - A cover, or a container that stays, is lifted just if it *blocks* some cargo that leaves: it's over that cargo, or over something that blocks it.
 - It includes all that the old *rule* bills. It includes nothing more if all of this port's cargo is on deck, and no deck stack mixes lengths.
 - On any one deck stack of equal lengths, it bills just what the old rule does if the hatch under that stack stays shut, whatever happens elsewhere. Shut means that no cover under the stack is lifted and, where there's no cover, that nothing comes up from the hold beneath it.
+- It bills the same containers and lifts the same covers if the deck and all its boxes are moved up or down together, with the hold still beneath them.
 
 **Proved of the comparison** (src/compare.stet and src/trace_laws.stet):
 - The extra lifts are the restows that aren't in the old count's list, once each.
@@ -61,14 +62,15 @@ A plan has no closing line, so one that's cut short may go unnoticed. Boxes afte
 
 **Proved of a ship** (src/ship.stet):
 - No two boxes share an id or a place, and no two covers share a name.
-- A box is refused just if its name is taken, it overlaps another, or it's a long box that doesn't line up with another as NOTES.md requires. A cover is refused just if its name is taken. All else is added as given.
+- A box is refused just if its name is taken, it overlaps another, or it's a long box that doesn't line up with another as NOTES.md requires. A cover is refused just if its name is taken. All else is added as given, and the deck stays where it was.
 
-**Where the proofs stop.** They begin once a plan's lines have been read into boxes and covers, and end before anything is printed. They don't see into Go, so the old rule is a description of the Go count, written in Stet. The count, the search for a trace, and adding a box or a cover to a ship are proved never to panic. The other proofs cover calls that return, and none says how long anything takes.
+**Where the proofs stop.** They begin once a plan's lines have been read into a deck, boxes and covers, and end before anything is printed. They don't see into Go, so the old rule is a description of the Go count, written in Stet. The count, the search for a trace, and adding a box or a cover to a ship are proved never to panic. The other proofs cover calls that return, and none says how long anything takes.
 
-**Checked as it runs:** on every comparison, the Go code bills no container twice, and none that the new count doesn't, so the old count and the extra lifts add up to the new count. Each position from Go is checked to be in range. If either check fails, the command stops.
+**Checked as it runs:** on every comparison, the Go code bills no container twice, and none that the new count doesn't, so the old count and the extra lifts add up to the new count. Each position from Go is checked to be in range. If either check fails, the command stops. Each plan is checked to have a box or a cover, and it's proved that reading one can't skip that check.
 
 **Only tested:**
 - The Go code gets the right containers, follows the old rule and decodes positions correctly.
-- Plans are read and written correctly, with their names in capitals, and a refusal gives the right line and reason.
+- Plans are read and written correctly, with their names in capitals, and a refusal gives the right line and reason. That includes finding the `deck` line, and asking for one.
+- Moving the deck changes nothing in the old count, the traces or the rest of the output, apart from the positions.
 - A made-up ship could be stowed: each stack has one cover, and each box stands on the floor, on a box of its own length or, if it's long, on two short ones. With `--plain`, the counts agree.
 - The options, the exit codes and all that's printed, including that each extra lift is printed with its own trace.
