@@ -31,8 +31,8 @@ pub proof fn moving_the_deck_changes_no_restow(ship: Ship, moved: Ship, here: St
 
   spec box = Piece.container(ship.containers[index])
   spec moved_box = Piece.container(moved.containers[index])
-  lifts_survive_a_move(ship, moved, here, box, moved_box)
-  lifts_survive_a_move(moved, ship, here, moved_box, box)
+  lifts_survive_a_move(ship, moved, here, box, moved_box)  // No lift is lost.
+  lifts_survive_a_move(moved, ship, here, moved_box, box)  // None is gained.
 }
 
 pub proof fn moving_the_deck_changes_no_cover(ship: Ship, moved: Ship, here: Str, cover: Cover) {
@@ -40,8 +40,8 @@ pub proof fn moving_the_deck_changes_no_cover(ship: Ship, moved: Ship, here: Str
 
   claim lifts(ship, here).covers.has(cover) == lifts(moved, here).covers.has(cover)
 
-  lifts_survive_a_move(ship, moved, here, :cover(cover), :cover(cover))
-  lifts_survive_a_move(moved, ship, here, :cover(cover), :cover(cover))
+  lifts_survive_a_move(ship, moved, here, :cover(cover), :cover(cover))  // No lift is lost.
+  lifts_survive_a_move(moved, ship, here, :cover(cover), :cover(cover))  // None is gained.
 }
 
 spec fn is_moved_piece(piece: Piece, deck: Tier, moved: Piece, moved_deck: Tier) -> Bool {
@@ -75,6 +75,5 @@ proof fn lifts_survive_a_move(
     }
 
     lifts_survive_a_move(ship, moved, here, lower, moved_lower)
-    prove moved_lower.is_on(moved) and is_over(moved_upper, moved_lower, moved.deck)
   }
 }
