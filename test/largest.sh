@@ -35,3 +35,10 @@ Extra lifts: $traced"
 
 "$PROGRAM" make $size --plain | "$PROGRAM" compare - --port NLRTM > compared
 grep -qx 'Extra lifts: 0' compared
+
+# Numbering the deck from 72, and saying so on the last line, changes only the positions.
+awk '$1 == "box" && $3 % 100 >= 80 { $3 = sprintf("%07d", $3 - 10) } { print }' plan > lowered
+echo 'deck 72' >> lowered
+"$PROGRAM" count lowered --port NLRTM > lowered_bill
+awk '/^  /{ $0 = sprintf("  %s at %06d", $1, $3 % 100 >= 80 ? $3 - 10 : $3) } { print }' bill |
+  cmp - lowered_bill
