@@ -16,6 +16,7 @@ None.
 - Ids, cover names and ports have letters, digits, `-` and `_`. They're compared and printed in capitals.
 - A plan's lines end with LF or CR LF. Any other line break between its words, such as CR alone, is a mistake, even in a comment.
 - A plan needs no closing line.
+- A deck that begins above 80, or below 50, may be misread with no warning if the plan has no `deck` line.
 - A plan is refused at its first mistake, and nothing is counted. A bad or second `deck` line comes first, wherever it is. Mistakes include a name that's used twice, even by a box and a cover, and two boxes in one place.
 - A plan is refused if two long boxes in one row overlap by half, as in bays 02 and 04, unless one is on deck and the other in the hold. They couldn't be stacked, and they would break rule 5.
 - A gap in a stack, an odd tier and a short box on a long one are all accepted. A box is in the way of all that's below it, even across a gap.
