@@ -11,14 +11,19 @@ None.
 5. The old and new counts agree on deck stacks of equal-length boxes when no hatch needs opening. That goes for each such stack whose own hatch stays shut, whatever happens elsewhere on the ship.
 6. Whatever the old count billed, the new one bills too, so the extra lifts are the whole difference.
 7. Rules 1 to 6 hold wherever the deck begins. Moving the `deck` line and every deck box up or down by the same number of tiers, with the hold still beneath them, changes nothing but the positions that are printed.
+8. Rules 1 to 7 hold at each call of a voyage, with its loads as cargo to be reached.
+9. No box is lost or made up. Each is on board from its start until its own port, leaves there once, and is billed only at calls where it both arrives and sails.
 
 ## Other rules
 - Ids, cover names and ports have letters, digits, `-` and `_`. They're compared and printed in capitals.
 - A plan's lines end with LF or CR LF. Any other line break between its words, such as CR alone, is a mistake, even in a comment.
 - A plan needs no closing line.
 - A deck that begins above 80, or below 50, may be misread with no warning if the plan has no `deck` line.
-- A plan is refused at its first mistake, and nothing is counted. A bad or second `deck` line comes first, wherever it is. Mistakes include a name that's used twice, even by a box and a cover, and two boxes in one place.
-- A plan is refused if two long boxes in one row overlap by half, as in bays 02 and 04, unless one is on deck and the other in the hold. They couldn't be stacked, and they would break rule 5.
+- A plan is refused at its first mistake, and nothing is counted. Mistakes include a name that's used twice, even by a box and a cover or by a box that has left and a load, and two boxes in one place at one time.
+- A stray line break anywhere in a `calls` line is a mistake of that line, and so comes ahead of the other lines'. One in a `deck` line that's otherwise good waits its turn among them.
+- A `load` line's names, position and ports are checked in line order. Only whether it fits waits until the end, and then the load's line is reported, even if the box in its way comes later in the plan.
+- A `calls` line alone doesn't keep a plan from being empty. A plan that has a mistake or is empty is refused as such, ahead of a `--port` that isn't a call or a missing `calls` line.
+- A plan is refused if two long boxes that are on board together in one row overlap by half, as in bays 02 and 04, unless one is on deck and the other in the hold. They couldn't be stacked, and they would break rule 5.
 - A gap in a stack, an odd tier and a short box on a long one are all accepted. A box is in the way of all that's below it, even across a gap.
 - Lifting a cover is reported beside the count, and isn't billed.
 - The old count looks up through a cover. Its stack is everything with one bay number and one row, in the hold and on deck.
@@ -26,6 +31,7 @@ None.
 - Covers have no limit on their size or number, though `compare` takes seconds for one cover over 10,000 boxes, or for 200 that each span the ship.
 - A stack may be on, or under, several covers. Lifting any of them clears the deck stack, and reaching the hold stack lifts them all.
 - An even bay in a cover's range stands for both of its odd bays. A row that it lists twice counts once.
-- A port with no cargo on board isn't a mistake. It has 0 containers leaving and no restows.
-- A trace names each container of blocked cargo once, by a shortest route. In `trial`, `--all` implies `--trace`.
+- A port with no cargo on board isn't a mistake. It has 0 containers leaving, and no restows unless something loads there.
+- A load needs nothing beneath it, and may go under boxes that are on board or that load at the same call. A cover over it is lifted, even on an empty ship.
+- A trace names each container of blocked cargo once, by a shortest route. A route to a load may go through other loads, but not through cargo that has left. In `trial`, `--all` implies `--trace`.
 - `trial` refuses to start if its seeds would count past 4294967295, the last that `make` takes.
