@@ -12,13 +12,13 @@ pub type Comparison {
   claim every container in @extra { @lifts.restows.has(container) }
 
 pub fn both_counts(ship: Ship, here: Str) -> Comparison {
-  claim result.lifts == count.lifts(ship, here)
+  claim result.lifts == count.lifts(ship, :unloading(here))
   claim has_distinct_ids(result.extra)
   claim any old_restows(asked_ship, asked_port) returned old_ids {
     asked_ship.containers == ship.containers and asked_port == here and is_beside(result, old_ids)
   }
 
-  side_by_side(old_restows(ship, here), count.lifts(ship, here))
+  side_by_side(old_restows(ship, here), count.lifts(ship, :unloading(here)))
 }
 
 // The old count is the size of its list, and the extra lifts are the restows that aren't in it.

@@ -74,7 +74,7 @@ test "both agree on deck stacks of equal-length boxes when no hatch needs openin
 
   ship = small_ship(plain, covers, deck)
   expect old_restows(ship, "HERE")
-    == count.lifts(ship, "HERE").restows.map(container => container.id)
+    == count.lifts(ship, :unloading("HERE")).restows.map(container => container.id)
 }
 
 test "both agree on a plain stack, while its neighbors mix lengths and open a hatch" {

@@ -1,5 +1,5 @@
 // The new count, which follows mixed lengths and hatch covers.
-import ./piece { Piece, bottom_up }
+import ./piece { Job, Piece, bottom_up }
 import ./position { Column, Tier }
 import ./ship { Container, Cover, Ship, has_distinct_ids, has_distinct_names }
 
@@ -20,16 +20,16 @@ pub spec fn is_higher(upper: Piece, lower: Piece, deck: Tier) -> Bool {
   }
 }
 
-// The rule: a piece is lifted if it leaves here, or is over something that's lifted.
-pub spec fn must_lift(ship: Ship, here: Str, upper: Piece) -> Bool {
+// The rule: a piece is lifted if it's the job's cargo, or is over something that's lifted.
+pub spec fn must_lift(ship: Ship, job: Job, upper: Piece) -> Bool {
   decreases upper.height(ship.deck)
 
-  upper.leaves_at(here) or any lower: Piece {
-    lower.is_on(ship) and is_over(upper, lower, ship.deck) and must_lift(ship, here, lower)
+  upper.is_cargo_for(job) or any lower: Piece {
+    lower.is_on(ship) and is_over(upper, lower, ship.deck) and must_lift(ship, job, lower)
   }
 }
 
-// All that comes off a ship at one port, in the plan's order. The ship's deck says how high the
+// All that the crane lifts for one job, in the plan's order. The ship's deck says how high the
 // covers lay.
 pub data Lifts { cargo: List<Container>, restows: List<Container>, covers: List<Cover>, deck: Tier }
 
@@ -40,7 +40,7 @@ pub spec fn comes_off(found: Lifts, piece: Piece) -> Bool {
   }
 }
 
-pub fn lifts(ship: Ship, here: Str) -> Lifts {
+pub fn lifts(ship: Ship, job: Job) -> Lifts {
   claim never panics
   claim result.deck == ship.deck
 
@@ -49,28 +49,27 @@ pub fn lifts(ship: Ship, here: Str) -> Lifts {
   claim has_distinct_ids(result.restows)
   claim has_distinct_names(result.covers)
 
-  claim every container in result.restows { container.destination != here }
+  claim every container in result.restows { not job.moves(container) }
   claim every container: Container {
-    result.cargo.has(container)
-      == (ship.containers.has(container) and container.destination == here)
+    result.cargo.has(container) == (ship.containers.has(container) and job.moves(container))
   }
 
   claim every container: Container {
     result.restows.has(container)
       == (ship.containers.has(container)
-        and container.destination != here
-        and must_lift(ship, here, :container(container)))
+        and not job.moves(container)
+        and must_lift(ship, job, :container(container)))
   }
 
   claim every cover: Cover {
-    result.covers.has(cover) == (ship.covers.has(cover) and must_lift(ship, here, :cover(cover)))
+    result.covers.has(cover) == (ship.covers.has(cover) and must_lift(ship, job, :cover(cover)))
   }
 
-  lowest = lowest_lifts(ship, here)
+  lowest = lowest_lifts(ship, job)
   Lifts {
-    cargo: ship.containers.filter(container => container.destination == here),
+    cargo: ship.containers.filter(container => job.moves(container)),
     restows: ship.containers.filter(container => {
-      container.destination != here and is_in_the_way(:container(container), lowest, ship.deck)
+      not job.moves(container) and is_in_the_way(:container(container), lowest, ship.deck)
     }),
     covers: ship.covers.filter(cover => is_in_the_way(:cover(cover), lowest, ship.deck)),
     deck: ship.deck,
@@ -79,32 +78,32 @@ pub fn lifts(ship: Ship, here: Str) -> Lifts {
 
 // Returns the height of the lowest lift in each column that has one. Only lower pieces decide
 // whether a piece is lifted, so one pass from the bottom finds them all.
-fn lowest_lifts(ship: Ship, here: Str) -> Map<Column, Int> {
+fn lowest_lifts(ship: Ship, job: Job) -> Map<Column, Int> {
   claim every upper: Piece {
-    must_lift(ship, here, upper)
-      == (upper.leaves_at(here) or is_over_a_mark(upper, result, ship.deck))
+    must_lift(ship, job, upper)
+      == (upper.is_cargo_for(job) or is_over_a_mark(upper, result, ship.deck))
   }
 
   pieces = bottom_up(ship)
   var lowest = Map<Column, Int>()
   for at, next in pieces {
     // Each mark was made by a piece that must be lifted.
-    invariant marks_only_lifts(ship, here, pieces[..at], lowest)
+    invariant marks_only_lifts(ship, job, pieces[..at], lowest)
 
     // Each such piece so far has a mark, at or below it, in all of its columns.
-    invariant marks_all_lifts(ship, here, pieces[..at], lowest)
+    invariant marks_all_lifts(ship, job, pieces[..at], lowest)
 
-    proof marks_decide(ship, here, pieces[..at], lowest, next)
-    if next.leaves_at(here) or is_in_the_way(next, lowest, ship.deck) {
+    proof marks_decide(ship, job, pieces[..at], lowest, next)
+    if next.is_cargo_for(job) or is_in_the_way(next, lowest, ship.deck) {
       mark_lifted(edit lowest, next, ship.deck)
     }
   }
 
   prove every upper: Piece {
-    must_lift(ship, here, upper)
-      == (upper.leaves_at(here) or is_over_a_mark(upper, lowest, ship.deck))
+    must_lift(ship, job, upper)
+      == (upper.is_cargo_for(job) or is_over_a_mark(upper, lowest, ship.deck))
   } by {
-    marks_decide(ship, here, pieces, lowest, upper)
+    marks_decide(ship, job, pieces, lowest, upper)
   }
 
   lowest
@@ -136,20 +135,20 @@ spec fn is_over_a_mark(upper: Piece, lowest: Map<Column, Int>, deck: Tier) -> Bo
   }
 }
 
-spec fn marks_only_lifts(ship: Ship, here: Str, done: [Piece], lowest: Map<Column, Int>) -> Bool {
+spec fn marks_only_lifts(ship: Ship, job: Job, done: [Piece], lowest: Map<Column, Int>) -> Bool {
   every column: Column {
     if lowest.get(column) is some(height) {
       any lower in done {
-        lower.fills(column) and lower.height(ship.deck) == height and must_lift(ship, here, lower)
+        lower.fills(column) and lower.height(ship.deck) == height and must_lift(ship, job, lower)
       }
     }
   }
 }
 
-spec fn marks_all_lifts(ship: Ship, here: Str, done: [Piece], lowest: Map<Column, Int>) -> Bool {
+spec fn marks_all_lifts(ship: Ship, job: Job, done: [Piece], lowest: Map<Column, Int>) -> Bool {
   every lower in done {
     every column: Column {
-      if lower.fills(column) and must_lift(ship, here, lower) {
+      if lower.fills(column) and must_lift(ship, job, lower) {
         lowest.get(column) is some(height) and height <= lower.height(ship.deck)
       }
     }
@@ -157,19 +156,13 @@ spec fn marks_all_lifts(ship: Ship, here: Str, done: [Piece], lowest: Map<Column
 }
 
 // Once everything lower than a piece is done, the marks say whether it's lifted.
-proof fn marks_decide(
-  ship: Ship,
-  here: Str,
-  done: [Piece],
-  lowest: Map<Column, Int>,
-  upper: Piece,
-) {
-  require marks_only_lifts(ship, here, done, lowest), marks_all_lifts(ship, here, done, lowest)
+proof fn marks_decide(ship: Ship, job: Job, done: [Piece], lowest: Map<Column, Int>, upper: Piece) {
+  require marks_only_lifts(ship, job, done, lowest), marks_all_lifts(ship, job, done, lowest)
   require every lower in done { lower.is_on(ship) }
   require every lower: Piece {
     if lower.is_on(ship) and lower.height(ship.deck) < upper.height(ship.deck) { done.has(lower) }
   }
 
-  claim must_lift(ship, here, upper)
-    == (upper.leaves_at(here) or is_over_a_mark(upper, lowest, ship.deck))
+  claim must_lift(ship, job, upper)
+    == (upper.is_cargo_for(job) or is_over_a_mark(upper, lowest, ship.deck))
 }

@@ -1,13 +1,16 @@
 import ./plan
+import ./position { Position }
 
 // Takes a plan with semicolons between its lines.
-fn lifts_for(lines: Str) -> Lifts { lifts(plan.parse(lines.replace(";", "\n")), "HERE") }
+fn lifts_for(lines: Str) -> Lifts {
+  lifts(plan.parse(lines.replace(";", "\n")), :unloading("HERE"))
+}
 
 fn billed(lines: Str) -> Text {
   lifts_for(lines).restows.map(container => container.id).join(" ")
 }
 
-expect lifts(Ship(80), "HERE").restows.is_empty()
+expect lifts(Ship(80), :unloading("HERE")).restows.is_empty()
 
 test "only what stays above the cargo is billed, and only once" {
   expect billed("box D 010188 ON; box A 010182 HERE; box C 010186 HERE; box B 010184 ON") == "D B"
@@ -75,4 +78,16 @@ test "the lowest deck has no hold, and the highest has one tier" {
   expect billed("deck 1; {ship}") == ""
   expect billed("deck 2; {ship}") == "A B"
   expect billed("deck 99; {ship}") == "B"
+}
+
+test "a load is reached as cargo is, and only at the port where it comes aboard" {
+  var ship = plan.parse("cover H 02 01,03\nbox DECK 020382 ON\nbox BESIDE 020304 HERE")
+  place = Position { bay: 1, row: 1, tier: 2 }
+  ship.add_container(Container { id: "LOAD", position: place, destination: "ON", origin: "HERE" })
+
+  found = lifts(ship, :loading("HERE"))
+  expect found.cargo.map(container => container.id) == ["LOAD"]
+  expect found.restows.map(container => container.id) == ["DECK"]
+  expect found.covers == ship.covers
+  expect lifts(ship, :loading("ON")) == Lifts { cargo: [], restows: [], covers: [], deck: 80 }
 }

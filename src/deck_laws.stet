@@ -1,6 +1,6 @@
 // The count doesn't depend on how the deck is numbered.
 import ./count { is_over, lifts, must_lift }
-import ./piece { Piece }
+import ./piece { Job, Piece }
 import ./position { Position, Tier }
 import ./ship { Container, Cover, Ship }
 
@@ -23,25 +23,25 @@ spec fn is_moved_ship(ship: Ship, moved: Ship) -> Bool {
     }
 }
 
-pub proof fn moving_the_deck_changes_no_restow(ship: Ship, moved: Ship, here: Str, index: Size) {
+pub proof fn moving_the_deck_changes_no_restow(ship: Ship, moved: Ship, job: Job, index: Size) {
   require is_moved_ship(ship, moved), index < ship.containers.size
 
-  claim lifts(ship, here).restows.has(ship.containers[index])
-    == lifts(moved, here).restows.has(moved.containers[index])
+  claim lifts(ship, job).restows.has(ship.containers[index])
+    == lifts(moved, job).restows.has(moved.containers[index])
 
   spec box = Piece.container(ship.containers[index])
   spec moved_box = Piece.container(moved.containers[index])
-  lifts_survive_a_move(ship, moved, here, box, moved_box)  // No lift is lost.
-  lifts_survive_a_move(moved, ship, here, moved_box, box)  // None is gained.
+  lifts_survive_a_move(ship, moved, job, box, moved_box)  // No lift is lost.
+  lifts_survive_a_move(moved, ship, job, moved_box, box)  // None is gained.
 }
 
-pub proof fn moving_the_deck_changes_no_cover(ship: Ship, moved: Ship, here: Str, cover: Cover) {
+pub proof fn moving_the_deck_changes_no_cover(ship: Ship, moved: Ship, job: Job, cover: Cover) {
   require is_moved_ship(ship, moved)
 
-  claim lifts(ship, here).covers.has(cover) == lifts(moved, here).covers.has(cover)
+  claim lifts(ship, job).covers.has(cover) == lifts(moved, job).covers.has(cover)
 
-  lifts_survive_a_move(ship, moved, here, :cover(cover), :cover(cover))  // No lift is lost.
-  lifts_survive_a_move(moved, ship, here, :cover(cover), :cover(cover))  // None is gained.
+  lifts_survive_a_move(ship, moved, job, :cover(cover), :cover(cover))  // No lift is lost.
+  lifts_survive_a_move(moved, ship, job, :cover(cover), :cover(cover))  // None is gained.
 }
 
 spec fn is_moved_piece(piece: Piece, deck: Tier, moved: Piece, moved_deck: Tier) -> Bool {
@@ -51,21 +51,15 @@ spec fn is_moved_piece(piece: Piece, deck: Tier, moved: Piece, moved_deck: Tier)
   }
 }
 
-proof fn lifts_survive_a_move(
-  ship: Ship,
-  moved: Ship,
-  here: Str,
-  upper: Piece,
-  moved_upper: Piece,
-) {
+proof fn lifts_survive_a_move(ship: Ship, moved: Ship, job: Job, upper: Piece, moved_upper: Piece) {
   require is_moved_ship(ship, moved), is_moved_piece(upper, ship.deck, moved_upper, moved.deck)
   decreases upper.height(ship.deck)
 
-  claim if must_lift(ship, here, upper) { must_lift(moved, here, moved_upper) }
+  claim if must_lift(ship, job, upper) { must_lift(moved, job, moved_upper) }
 
   prove every lower: Piece {
-    if lower.is_on(ship) and is_over(upper, lower, ship.deck) and must_lift(ship, here, lower) {
-      must_lift(moved, here, moved_upper)
+    if lower.is_on(ship) and is_over(upper, lower, ship.deck) and must_lift(ship, job, lower) {
+      must_lift(moved, job, moved_upper)
     }
   } by {
     spec moved_lower = if lower is :container(box) and ship.containers.find(box) is some(index) {
@@ -74,6 +68,6 @@ proof fn lifts_survive_a_move(
       lower
     }
 
-    lifts_survive_a_move(ship, moved, here, lower, moved_lower)
+    lifts_survive_a_move(ship, moved, job, lower, moved_lower)
   }
 }

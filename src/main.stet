@@ -82,7 +82,7 @@ fn run(command: Command) {
   match command {
     :count(call) => {
       here = call.port_name()
-      io.write_stdout(report.bill(count.lifts(call.read_ship(), here), here))
+      io.write_stdout(report.bill(count.lifts(call.read_ship(), :unloading(here)), here))
     }
     :compare(call, detail) => {
       here = call.port_name()

@@ -21,8 +21,20 @@ pub spec fn Piece.is_on(self, ship: Ship) -> Bool {
   }
 }
 
-pub fn Piece.leaves_at(self, here: Str) -> Bool {
-  self is :container(container) and container.destination == here
+// The crane's work at a port. Unloading is counted on the ship as it arrives, and loading on the
+// ship as it sails, since a load's place is reached just as if the load were to come out of it.
+pub type Job = unloading(Text) | loading(Text)
+
+// Whether the container is this job's cargo.
+pub fn Job.moves(self, container: Container) -> Bool {
+  match self {
+    :unloading(here) => container.destination == here
+    :loading(here) => container.origin is some(origin) and origin == here
+  }
+}
+
+pub fn Piece.is_cargo_for(self, job: Job) -> Bool {
+  self is :container(container) and job.moves(container)
 }
 
 pub spec fn Piece.fills(self, column: Column) -> Bool {

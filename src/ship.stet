@@ -11,7 +11,8 @@ fn is_name(text: Str) -> Bool {
 
 pub fn read_name(text: Str) -> Name? { Name.of(text.upper_ascii()) }
 
-pub data Container { id: Name, position: Position, destination: Name }
+// A load has an origin, which is the port where it comes aboard. Any other box starts on board.
+pub data Container { id: Name, position: Position, destination: Name, origin: Name? = none }
 
 pub Container is Shown {
   fn text(self) -> Text { "{@id} at {@position}" }

@@ -5,7 +5,7 @@ import ./small_ships { SmallBox, SmallCover, SmallDeck, small_ship }
 test "a deck box is traced through a cover and a long box" {
   ship = plan.parse("cover H 03 01,03\nbox X 010102 HERE\nbox LONG 020104 ON\nbox DECK 030382 ON")
   [cargo, long, deck] = ship.containers else panic("there are three")
-  expect Tracer(count.lifts(ship, "HERE")).routes(deck)
+  expect Tracer(count.lifts(ship, :unloading("HERE"))).routes(deck)
     == [Route { via: [:cover(ship.covers[0]), :container(long)], cargo: [cargo] }]
 }
 
@@ -19,7 +19,7 @@ test "a box on two covers is traced through the one that's straight over the car
     box DECK 020382 ON
     """)
   [cargo, _, deck] = ship.containers else panic("there are three")
-  expect Tracer(count.lifts(ship, "HERE")).routes(deck)
+  expect Tracer(count.lifts(ship, :unloading("HERE"))).routes(deck)
     == [Route { via: [:cover(ship.covers[nearest])], cargo: [cargo] }]
 }
 
@@ -31,7 +31,7 @@ fn blocks(ship: Ship, restow: Container, cargo: Container) -> Bool {
     alone.add_container(Container { ..container, destination: container.id })
   }
 
-  count.lifts(alone, cargo.id).restows.any(container => container.id == restow.id)
+  count.lifts(alone, :unloading(cargo.id)).restows.any(container => container.id == restow.id)
 }
 
 test "each restow is traced to all the cargo that it blocks, once, by the fewest real steps" (
@@ -40,7 +40,7 @@ test "each restow is traced to all the cargo that it blocks, once, by the fewest
   deck: SmallDeck,
 ) {
   ship = small_ship(boxes, covers, deck)
-  lifts = count.lifts(ship, "HERE")
+  lifts = count.lifts(ship, :unloading("HERE"))
   tracer = Tracer(lifts)
   for restow in lifts.restows {
     routes = tracer.routes(restow)
