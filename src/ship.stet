@@ -76,11 +76,11 @@ spec fn are_staggered(a: Position, b: Position, deck: Tier) -> Bool {
   a.is_long() and b.bay == a.bay + 2 and a.row == b.row and a.is_on_deck(deck) == b.is_on_deck(deck)
 }
 
-spec fn clash(a: Position, b: Position, deck: Tier) -> Bool {
+pub spec fn clash(a: Position, b: Position, deck: Tier) -> Bool {
   overlap(a, b) or are_staggered(a, b, deck) or are_staggered(b, a, deck)
 }
 
-spec fn is_taken(name: Str, containers: [Container], covers: [Cover]) -> Bool {
+pub spec fn is_taken(name: Str, containers: [Container], covers: [Cover]) -> Bool {
   containers.any(container => container.id == name) or covers.any(cover => cover.name == name)
 }
 
