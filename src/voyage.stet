@@ -1,0 +1,92 @@
+// A manifest whose loads all fit, and the ship on each of its legs.
+import ./manifest { Manifest }
+import ./position { Tier }
+import ./ship { Conflict, Container, Name, Ship, clash, has_distinct_ids }
+
+pub type Voyage { pub readonly manifest: Manifest }
+  claim every leg in 0..=@manifest.calls.ports.size { fits_on(@manifest, leg) }
+
+pub data Misfit { load: Name, conflict: Conflict }
+
+// No two boxes that are on board on that leg clash.
+spec fn fits_on(manifest: Manifest, leg: Size) -> Bool {
+  every a in manifest.containers {
+    every b in manifest.containers {
+      if a != b and manifest.calls.is_aboard(a, leg) and manifest.calls.is_aboard(b, leg) {
+        not clash(a.position, b.position, manifest.ship.deck)
+      }
+    }
+  }
+}
+
+// Fails with the first load that doesn't fit, by call and then in the plan's order.
+pub fn Voyage.new(take manifest: Manifest) -> Voyage {
+  claim never panics
+  claim succeeds == every leg in 0..=manifest.calls.ports.size { fits_on(manifest, leg) }
+  claim if succeeds { identical(result.manifest, manifest) }
+
+  for index in 0..manifest.calls.ports.size {
+    invariant every leg in 0..=index { fits_on(manifest, leg) }
+
+    check_loads(manifest, index)
+  }
+
+  Voyage { manifest }
+}
+
+fn check_loads(manifest: Manifest, index: Size) {
+  proved require index < manifest.calls.ports.size, fits_on(manifest, index)
+
+  claim never panics
+  claim succeeds == fits_on(manifest, index + 1)
+
+  calls = manifest.calls
+  loads = manifest.containers.filter(container => container.origin == calls.ports[index])
+  if loads.is_empty() { return }
+
+  staying = manifest.containers.filter(container => {
+    calls.is_aboard(container, index) and calls.is_aboard(container, index + 1)
+  })
+
+  var on_board = stow(manifest, staying, index)
+  for load in loads {
+    on_board.add_container(load) catch conflict { fail Misfit { load: load.id, conflict } }
+  }
+}
+
+// Its boxes are in the plan's order.
+pub fn Voyage.ship_on(self, leg: Size) -> Ship {
+  proved require leg <= @manifest.calls.ports.size
+
+  claim never panics
+  claim result.deck == @manifest.ship.deck and result.covers == @manifest.ship.covers
+  claim result.containers == @containers_on(leg)
+
+  stow(@manifest, @containers_on(leg), leg)
+}
+
+pub fn Voyage.containers_on(self, leg: Size) -> List<Container> {
+  @manifest.containers.filter(container => @manifest.calls.is_aboard(container, leg))
+}
+
+fn stow(manifest: Manifest, containers: [Container], leg: Size) -> Ship {
+  proved require fits_on(manifest, leg), has_distinct_ids(containers)
+  proved require every container in containers {
+    manifest.containers.has(container) and manifest.calls.is_aboard(container, leg)
+  }
+
+  claim never panics
+  claim result.deck == manifest.ship.deck and result.covers == manifest.ship.covers
+  claim result.containers == containers
+
+  var on_board = Ship(manifest.ship.deck)
+  for cover in manifest.ship.covers {
+    on_board.add_cover(cover) catch _ { panic("a manifest has no name twice") }
+  }
+
+  for container in containers {
+    on_board.add_container(container) catch _ { panic("the boxes on this leg fit") }
+  }
+
+  on_board
+}
