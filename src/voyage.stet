@@ -59,10 +59,16 @@ pub fn Voyage.ship_on(self, leg: Size) -> Ship {
   proved require leg <= @manifest.calls.ports.size
 
   claim never panics
-  claim result.deck == @manifest.ship.deck and result.covers == @manifest.ship.covers
-  claim result.containers == @containers_on(leg)
+  claim @has_on_leg(result, leg)
 
   stow(@manifest, @containers_on(leg), leg)
+}
+
+pub spec fn Voyage.has_on_leg(self, on_board: Ship, leg: Size) -> Bool {
+  on_board.deck == @manifest.ship.deck
+    and on_board.covers == @manifest.ship.covers
+    and on_board.containers
+      == @manifest.containers.filter(container => @manifest.calls.is_aboard(container, leg))
 }
 
 pub fn Voyage.containers_on(self, leg: Size) -> List<Container> {

@@ -1,0 +1,43 @@
+// Generated voyages for tests, on ships like those of small_ships.tests.
+import ./calls { Calls }
+import ./manifest { Manifest }
+import ./position { Position }
+import ./ship { Container, Name }
+import ./small_ships { SmallBay, SmallCover, SmallDeck, SmallLevel, SmallRow, small_ship }
+import ./voyage { Voyage }
+
+pub const small_calls: List<Name> = ["P", "Q", "R"]
+const destinations: List<Name> = ["P", "Q", "R", "FAR"]
+
+type SmallLeg = Int where 0 <= it <= 3
+
+// The box is on board from the lower of its legs to the higher. One from leg 0 isn't a load.
+pub data SmallTrip { bay: SmallBay, row: SmallRow, level: SmallLevel, legs: (SmallLeg, SmallLeg) }
+
+pub fn SmallTrip.container(self, index: Size, deck: SmallDeck) -> Container {
+  first_leg = min(@legs.0, @legs.1)
+  Container {
+    id: "B{index}",
+    position: Position { bay: @bay, row: @row, tier: deck + @level },
+    destination: destinations[max(@legs.0, @legs.1)],
+    origin: if first_leg == 0 { none } else { small_calls[first_leg - 1] },
+  }
+}
+
+// A box that doesn't fit with those before it is left ashore.
+pub fn small_voyage(trips: [SmallTrip], covers: [SmallCover], deck: SmallDeck) -> Voyage {
+  var calls = Calls()
+  for name in small_calls { calls.add(name) }
+
+  var manifest = Manifest(deck, calls)
+  for cover in small_ship([], covers, deck).covers { manifest.add_cover(cover) }
+
+  var voyage = Voyage(manifest)
+  for index, trip in trips {
+    var longer = voyage.manifest
+    longer.add_container(trip.container(index, deck)) catch _ { continue }
+    voyage = Voyage(longer) catch _ { continue }
+  }
+
+  voyage
+}
