@@ -1,55 +1,62 @@
 // The new count beside the old one.
-import ./count { Lifts }
+import ./call { Bill, Call }
 import ./old_module { OldContainer, OldModule }
-import ./ship { Container, Ship, has_distinct_ids }
+import ./ship { Container, has_distinct_ids }
 
 // `extra` has the restows that the old count missed.
 pub type Comparison {
-  pub readonly lifts: Lifts,
+  pub readonly bill: Bill,
   pub readonly old_count: Size,
   pub readonly extra: List<Container>,
 }
-  claim every container in @extra { @lifts.restows.has(container) }
+  claim every container in @extra { @bill.restows.has(container) }
 
-pub fn both_counts(ship: Ship, here: Str) -> Comparison {
-  claim result.lifts == count.lifts(ship, :unloading(here))
+pub fn both_counts(call: Call) -> Comparison {
+  claim result.bill == call.bill()
   claim has_distinct_ids(result.extra)
-  claim any old_restows(asked_ship, asked_port) returned old_ids {
-    asked_ship.containers == ship.containers and asked_port == here and is_beside(result, old_ids)
+  claim any old_restows(asked) returned old_ids {
+    identical(asked, call) and is_beside(result, old_ids)
   }
 
-  side_by_side(old_restows(ship, here), count.lifts(ship, :unloading(here)))
+  side_by_side(old_restows(call), call.bill())
 }
 
 // The old count is the size of its list, and the extra lifts are the restows that aren't in it.
 spec fn is_beside(compared: Comparison, old_ids: [Text]) -> Bool {
   compared.old_count == old_ids.size and every container: Container {
     compared.extra.has(container)
-      == (compared.lifts.restows.has(container) and not old_ids.has(container.id))
+      == (compared.bill.restows.has(container) and not old_ids.has(container.id))
   }
 }
 
-fn side_by_side(old_ids: [Text], take lifts: Lifts) -> Comparison {
-  claim result.lifts == lifts and is_beside(result, old_ids)
-  claim if has_distinct_ids(lifts.restows) { has_distinct_ids(result.extra) }
+fn side_by_side(old_ids: [Text], take bill: Bill) -> Comparison {
+  claim result.bill == bill and is_beside(result, old_ids)
+  claim if has_distinct_ids(bill.restows) { has_distinct_ids(result.extra) }
 
   billed_before = Set.of(old_ids)
-  extra = lifts.restows.filter(container => not billed_before.has(container.id))
+  extra = bill.restows.filter(container => not billed_before.has(container.id))
 
   // Nothing is proved of the Go code, so its answer is checked.
-  if old_ids.size + extra.size != lifts.restows.size {
+  if old_ids.size + extra.size != bill.restows.size {
     panic("the old count billed a container twice, or one that isn't in the way")
   }
 
-  Comparison { lifts, old_count: old_ids.size, extra }
+  Comparison { bill, old_count: old_ids.size, extra }
 }
 
-pub fn old_restows(ship: Ship, here: Str) -> List<Text> {
-  containers = ship.containers.map(container => OldContainer {
-    id: container.id,
-    position: "{container.position}",
-    destination: container.destination,
-  })
+pub fn old_restows(call: Call) -> List<Text> {
+  var containers = call.arriving.containers.map(box => old_container(box, box.destination))
 
-  OldModule.restows(containers, here)
+  // The Go code only knows of unloading, so a load is passed as cargo that leaves from its place.
+  if call.sailing is some(sailing) {
+    for box in sailing.containers {
+      if box.origin == call.here { containers.push(old_container(box, call.here)) }
+    }
+  }
+
+  OldModule.restows(containers, call.here)
+}
+
+fn old_container(box: Container, destination: Str) -> OldContainer {
+  OldContainer { id: box.id, position: "{box.position}", destination }
 }

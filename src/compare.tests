@@ -1,16 +1,19 @@
 import random
 import sim
 import tasks
+import ./count
 import ./plan
 import ./position { Position }
+import ./ship { Ship }
 import ./small_ships { SmallBox, SmallCover, SmallDeck, small_ship }
+import ./small_voyages { SmallTrip, small_voyage }
 
 fn mixed_stack() -> Ship {
   plan.parse("box X 010182 HERE\nbox SHORT 010184 ON\nbox LONG 020186 ON")
 }
 
 test "the extra lifts are those that the old count missed" {
-  comparison = both_counts(mixed_stack(), "HERE")
+  comparison = both_counts(Call(mixed_stack(), "HERE"))
   expect comparison.old_count == 1
   expect comparison.extra.map(container => container.id) == ["LONG"]
 }
@@ -18,9 +21,9 @@ test "the extra lifts are those that the old count missed" {
 test "an impossible answer from Go isn't reported as a count" {
   sim.allow_panics(1)
   OldModule.restows.answer_next(["SHORT", each("SHORT", "X", "STRANGER")])
-  expect tasks.isolated(() => both_counts(mixed_stack(), "HERE").old_count) fails tasks.StopReport {
-    ..,
-  }
+  expect tasks.isolated(
+    () => both_counts(Call(mixed_stack(), "HERE")).old_count
+  ) fails tasks.StopReport { .. }
 }
 
 test "Go bills just what's straight above the cargo" (
@@ -58,8 +61,8 @@ fn expect_old_rule(ship: Ship) {
         and lower.position.tier < upper.position.tier
     })
   )
-  expect old_restows(ship, "HERE") == straight_above.map(container => container.id)
-  expect both_counts(ship, "HERE").old_count == straight_above.size
+  expect old_restows(Call(ship, "HERE")) == straight_above.map(container => container.id)
+  expect both_counts(Call(ship, "HERE")).old_count == straight_above.size
 }
 
 test "both agree on deck stacks of equal-length boxes when no hatch needs opening" (
@@ -73,7 +76,7 @@ test "both agree on deck stacks of equal-length boxes when no hatch needs openin
   })
 
   ship = small_ship(plain, covers, deck)
-  expect old_restows(ship, "HERE")
+  expect old_restows(Call(ship, "HERE"))
     == count.lifts(ship, :unloading("HERE")).restows.map(container => container.id)
 }
 
@@ -89,9 +92,9 @@ test "both agree on a plain stack, while its neighbors mix lengths and open a ha
     box Z 020202 HERE
     box CARRIED 020482 ON
     """)
-  compared = both_counts(ship, "HERE")
-  expect old_restows(ship, "HERE") == ["PLAIN"]
-  expect compared.lifts.restows.map(container => container.id) == ["PLAIN", "MIXED", "CARRIED"]
+  compared = both_counts(Call(ship, "HERE"))
+  expect old_restows(Call(ship, "HERE")) == ["PLAIN"]
+  expect compared.bill.restows.map(container => container.id) == ["PLAIN", "MIXED", "CARRIED"]
   expect compared.extra.map(container => container.id) == ["MIXED", "CARRIED"]
 }
 
@@ -109,7 +112,7 @@ test "an extra lift on deck is over a box of another length, or a cover that's l
     ],
     deck,
   )
-  compared = both_counts(ship, "HERE")
+  compared = both_counts(Call(ship, "HERE"))
   for place in compared.extra.map(container => container.position) {
     if place.tier < deck { continue }
     is_mixed = ship.containers.any(lower => {
@@ -118,7 +121,7 @@ test "an extra lift on deck is over a box of another length, or a cover that's l
         and deck <= lower.position.tier < place.tier
     })
 
-    is_opened = compared.lifts.covers.any(cover => {
+    is_opened = compared.bill.covers.any(cover => {
       cover.rows.has(place.row) and cover.first_bay - 1 <= place.bay <= cover.last_bay + 1
     })
 
@@ -128,5 +131,26 @@ test "an extra lift on deck is over a box of another length, or a cover that's l
 
 test "with no cover, a deck stack is in the way of a hold that doesn't line up with it" {
   ship = plan.parse("box X {each("010102", "040102")} HERE\nbox DECK 020182 ON")
-  expect both_counts(ship, "HERE").extra.map(container => container.id) == ["DECK"]
+  expect both_counts(Call(ship, "HERE")).extra.map(container => container.id) == ["DECK"]
+}
+
+test "at a call, Go bills just what stays straight above leaving cargo or a load" (
+  trips: [SmallTrip; 24],
+  covers: List<SmallCover>,
+  deck: SmallDeck,
+) {
+  voyage = small_voyage(trips, covers, deck)
+  for index in 0..3 {
+    call = Call.of_voyage(voyage, index)
+    straight_above = call.arriving.containers.filter(
+      upper => upper.destination != call.here and voyage.manifest.containers.any(lower => {
+        (lower.destination == call.here or lower.origin == call.here)
+          and lower.position.bay == upper.position.bay
+          and lower.position.row == upper.position.row
+          and lower.position.tier < upper.position.tier
+      })
+    )
+    expect old_restows(call) == straight_above.map(container => container.id)
+    expect both_counts(call).old_count == straight_above.size
+  }
 }

@@ -1,3 +1,4 @@
+import ./call { Call }
 import ./compare { both_counts }
 
 const feeder = Design { bays: 3, rows: 7, tiers: 4, is_plain: false }
@@ -11,14 +12,14 @@ test "a seed decides the ship" {
 }
 
 test "the counts agree on a plain ship" (seed: u32) {
-  compared = both_counts(make_ship(Design { ..feeder, is_plain: true }, seed), first_port)
-  expect compared.lifts.covers.is_empty() and compared.extra.is_empty()
+  compared = both_counts(Call(make_ship(Design { ..feeder, is_plain: true }, seed), first_port))
+  expect compared.bill.covers.is_empty() and compared.extra.is_empty()
 }
 
 test "other ships have extra lifts, in the hold and on deck" {
   var extra = List<Container>()
   for seed in 0..20 {
-    extra.append(both_counts(make_ship(feeder, seed), first_port).extra)
+    extra.append(both_counts(Call(make_ship(feeder, seed), first_port)).extra)
   }
 
   expect extra.any(container => container.position.is_on_deck(80))

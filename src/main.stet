@@ -1,22 +1,22 @@
 import cli
 import io
 import system
+import ./call { Call }
 import ./compare
-import ./count
 import ./made_up { Design }
 import ./plan
 import ./report
-import ./ship { Name, Ship }
+import ./ship { Name }
 
 // Counts the containers that have to be lifted aside to unload a ship.
 type Command =
-  | count(Call)                     // list the restows to bill
-  | compare(Call, Detail)           // run the old and new counts, and trace each extra lift
+  | count(CallOptions)              // list the restows to bill
+  | compare(CallOptions, Detail)    // run the old and new counts, and trace each extra lift
   | make(Shipyard)                  // print the plan of a made-up ship, whose first port is NLRTM
   | trial(Trial, Shipyard, Detail)  // compare the two counts on made-up ships
 
 // A ship's call at a port.
-data Call {
+data CallOptions {
   plan: cli.FileOrDash,  // the stowage plan, or - for standard input
   here: PortName,        // the port where the ship is unloading
 }
@@ -42,16 +42,16 @@ Command is cli.Cli
 Trial is cli.Cli { shows_traces as "--trace" }
 Shipyard is cli.Cli { is_plain as "--plain" }
 Detail is cli.Cli { names_all as "--all" }
-Call is cli.Cli { plan as "PLAN", here as "--port PORT" }
+CallOptions is cli.Cli { plan as "PLAN", here as "--port PORT" }
 
 type ShipCount = u32 where it >= 1
 type PortName = Text where ship.read_name(it) is not none, "may only have letters, digits, - and _"
 
-fn Call.port_name(self) -> Name { ship.read_name(@here) else panic("a PortName is a name") }
+fn CallOptions.port_name(self) -> Name { ship.read_name(@here) else panic("a PortName is a name") }
 
-fn Call.read_ship(self) -> Ship {
+fn CallOptions.read_call(self) -> Call {
   // A stray byte does no harm in a comment, and anywhere else its line is refused.
-  plan.parse(io.reader_or_stdin(@plan.path()).read_all().utf8_lossy())
+  Call(plan.parse(io.reader_or_stdin(@plan.path()).read_all().utf8_lossy()), @port_name())
 }
 
 fn Shipyard.design(self) -> Design {
@@ -66,9 +66,9 @@ fn run_trial(trial: Trial, yard: Shipyard, detail: Detail) {
 
   var tallies = List<report.Tally>()
   for seed in Int(yard.seed)..=last_seed {
-    made = made_up.make_ship(yard.design(), seed)
-    compared = compare.both_counts(made, made_up.first_port)
-    tallies.push(report.Tally(seed, made.containers.size, compared))
+    call = Call(made_up.make_ship(yard.design(), seed), made_up.first_port)
+    compared = compare.both_counts(call)
+    tallies.push(report.Tally(seed, call.arriving.containers.size, compared))
     if trial.shows_traces or detail.names_all {
       traced = report.comparison(compared, made_up.first_port, detail.names_all)
       io.write_stdout("Seed {seed} at {traced}\n")
@@ -80,14 +80,13 @@ fn run_trial(trial: Trial, yard: Shipyard, detail: Detail) {
 
 fn run(command: Command) {
   match command {
-    :count(call) => {
-      here = call.port_name()
-      io.write_stdout(report.bill(count.lifts(call.read_ship(), :unloading(here)), here))
+    :count(options) => {
+      call = options.read_call()
+      io.write_stdout(report.restows(call.bill(), call.here))
     }
-    :compare(call, detail) => {
-      here = call.port_name()
-      compared = compare.both_counts(call.read_ship(), here)
-      io.write_stdout(report.comparison(compared, here, detail.names_all))
+    :compare(options, detail) => {
+      call = options.read_call()
+      io.write_stdout(report.comparison(compare.both_counts(call), call.here, detail.names_all))
     }
     :make(yard) => io.write_stdout(plan.format(made_up.make_ship(yard.design(), yard.seed)))
     :trial(trial, yard, detail) => run_trial(trial, yard, detail)

@@ -1,6 +1,6 @@
 import server/scenarios { CommandResult, run_command, write_file }
 import ./position { Position }
-import ./ship { Container }
+import ./ship { Container, Ship }
 import ./small_ships { SmallBox, SmallCover, SmallDeck, small_ship }
 
 const example: [u8] = embed "../examples/bay.plan"

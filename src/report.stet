@@ -1,41 +1,51 @@
 // The text that the commands print.
 import unicode
+import ./call { Bill }
 import ./compare { Comparison }
-import ./count { Lifts }
 import ./tracing { Route, Tracer }
 
 // A cover can be over dozens of containers, which would be repeated for each box on it.
 const cargo_per_line = 3
 
-pub fn bill(lifts: Lifts, here: Str) -> Text {
-  var text = heading(lifts, here) + "Restows: {lifts.restows.size.with_commas()}\n"
-  for container in lifts.restows { text.add("  {container}\n") }
+pub fn restows(bill: Bill, here: Str) -> Text {
+  var text = heading(bill, here) + "Restows: {bill.restows.size.with_commas()}\n"
+  for container in bill.restows { text.add("  {container}\n") }
   text
 }
 
-fn heading(lifts: Lifts, here: Str) -> Text {
-  cargo = lifts.cargo.size.with_noun("container")
-  covers = lifts.covers.size.with_noun("hatch cover")
-  "{here}: {cargo} leaving, {covers} to lift\n"
+fn heading(bill: Bill, here: Str) -> Text {
+  var text = "{here}: {bill.unloading.cargo.size.with_noun("container")} leaving, "
+  if not bill.loading.cargo.is_empty() {
+    text.add("{bill.loading.cargo.size.with_commas()} loading, ")
+  }
+
+  text + "{bill.covers.size.with_noun("hatch cover")} to lift\n"
 }
 
 pub fn comparison(compared: Comparison, here: Str, names_all: Bool) -> Text {
-  var text = heading(compared.lifts, here)
+  var text = heading(compared.bill, here)
   text.add("Old count: {compared.old_count.with_commas()}\n")
-  text.add("New count: {compared.lifts.restows.size.with_commas()}\n")
+  text.add("New count: {compared.bill.restows.size.with_commas()}\n")
   text.add("Extra lifts: {compared.extra.size.with_commas()}\n")
 
-  tracer = Tracer(compared.lifts)
+  unloading = Tracer(compared.bill.unloading)
+  loading = Tracer(compared.bill.loading)
   for container in compared.extra {
     text.add("  {container}\n")
-    for route in tracer.routes(container) { text.add("    {describe(route, names_all)}\n") }
+    for route in unloading.routes(container) {
+      text.add("    is over {describe(route, names_all)}\n")
+    }
+
+    for route in loading.routes(container) {
+      text.add("    will be over {describe(route, names_all)}\n")
+    }
   }
 
   text
 }
 
 fn describe(route: Route, names_all: Bool) -> Text {
-  var text = "is over "
+  var text = ""
   for step in route.via { text.add("{step}, which is over ") }
 
   named = route.cargo.first_items(if names_all { route.cargo.size } else { cargo_per_line })
@@ -58,10 +68,10 @@ pub fn Tally.new(seed: Int, on_board: Int, compared: Comparison) -> Tally {
   Tally {
     seed,
     on_board,
-    leaving: compared.lifts.cargo.size,
-    covers: compared.lifts.covers.size,
+    leaving: compared.bill.unloading.cargo.size,
+    covers: compared.bill.covers.size,
     old_count: compared.old_count,
-    new_count: compared.lifts.restows.size,
+    new_count: compared.bill.restows.size,
   }
 }
 

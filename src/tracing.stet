@@ -128,10 +128,9 @@ pub spec fn is_trace(routes: [Route], restow: Container, lifts: Lifts) -> Bool {
     and repeats_nothing(routes, lifts)
 }
 
-// Names each container of cargo that the restow blocks once, by a shortest route.
+// Names each container of cargo that the restow blocks once, by a shortest route. A box that's only
+// lifted for the call's other job has no routes.
 pub fn Tracer.routes(self, restow: Container) -> List<Route> {
-  proved require @lifts.restows.has(restow)
-
   claim never panics
   claim is_trace(result, restow, @lifts)
 
@@ -183,7 +182,7 @@ fn Tracer.lifted_under(self, upper: Piece) -> List<Size> {
   claim every index: Size { result.has(index) == @is_under(index, upper) }
 
   upper.columns().flat_map(column => {
-    indexes = @by_column.get(column) else panic("only a piece that's lifted can be traced")
+    indexes = @by_column.get(column) else return List<Size>()
     indexes.filter(index => @lifted[index].height(@deck) < upper.height(@deck))
   })
 }

@@ -76,3 +76,8 @@ fn expect_no_shortcut(ship: Ship, restow: Container, route: Route) {
     expect not route.cargo.any(cargo => reached.has(:container(cargo)))
   }
 }
+
+test "a box that's over nothing lifted has no routes" {
+  ship = plan.parse("box X 010184 HERE\nbox FREE {each("010182", "020182", "030186")} ON")
+  expect Tracer(count.lifts(ship, :unloading("HERE"))).routes(ship.containers[1]).is_empty()
+}
