@@ -2,14 +2,13 @@ import random
 import sim
 import tasks
 import ./count
-import ./plan
 import ./position { Position }
 import ./ship { Ship }
-import ./small_ships { SmallBox, SmallCover, SmallDeck, small_ship }
+import ./small_ships { SmallBox, SmallCover, SmallDeck, parse_ship, small_ship }
 import ./small_voyages { SmallTrip, small_voyage }
 
 fn mixed_stack() -> Ship {
-  plan.parse("box X 010182 HERE\nbox SHORT 010184 ON\nbox LONG 020186 ON")
+  parse_ship("box X 010182 HERE\nbox SHORT 010184 ON\nbox LONG 020186 ON")
 }
 
 test "the extra lifts are those that the old count missed" {
@@ -81,7 +80,7 @@ test "both agree on deck stacks of equal-length boxes when no hatch needs openin
 }
 
 test "both agree on a plain stack, while its neighbors mix lengths and open a hatch" {
-  ship = plan.parse("""
+  ship = parse_ship("""
     cover SHUT 02 01,03
     box HOLD 010102 ON
     box X 020182 HERE
@@ -130,7 +129,7 @@ test "an extra lift on deck is over a box of another length, or a cover that's l
 }
 
 test "with no cover, a deck stack is in the way of a hold that doesn't line up with it" {
-  ship = plan.parse("box X {each("010102", "040102")} HERE\nbox DECK 020182 ON")
+  ship = parse_ship("box X {each("010102", "040102")} HERE\nbox DECK 020182 ON")
   expect both_counts(Call(ship, "HERE")).extra.map(container => container.id) == ["DECK"]
 }
 

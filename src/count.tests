@@ -1,9 +1,9 @@
-import ./plan
 import ./position { Position }
+import ./small_ships { parse_ship }
 
 // Takes a plan with semicolons between its lines.
 fn lifts_for(lines: Str) -> Lifts {
-  lifts(plan.parse(lines.replace(";", "\n")), :unloading("HERE"))
+  lifts(parse_ship(lines.replace(";", "\n")), :unloading("HERE"))
 }
 
 fn billed(lines: Str) -> Text {
@@ -81,7 +81,7 @@ test "the lowest deck has no hold, and the highest has one tier" {
 }
 
 test "a load is reached as cargo is, and only at the port where it comes aboard" {
-  var ship = plan.parse("cover H 02 01,03\nbox DECK 020382 ON\nbox BESIDE 020304 HERE")
+  var ship = parse_ship("cover H 02 01,03\nbox DECK 020382 ON\nbox BESIDE 020304 HERE")
   place = Position { bay: 1, row: 1, tier: 2 }
   ship.add_container(Container { id: "LOAD", position: place, destination: "ON", origin: "HERE" })
 

@@ -4,7 +4,7 @@ import system
 import ./call { Call }
 import ./compare
 import ./made_up { Design }
-import ./plan
+import ./plan { Plan }
 import ./report
 import ./ship { Name }
 
@@ -18,7 +18,7 @@ type Command =
 // A ship's call at a port.
 data CallOptions {
   plan: cli.FileOrDash,  // the stowage plan, or - for standard input
-  here: PortName,        // the port where the ship is unloading
+  here: PortName,        // the port where the ship is calling
 }
 
 data Detail {
@@ -50,8 +50,20 @@ type PortName = Text where ship.read_name(it) is not none, "may only have letter
 fn CallOptions.port_name(self) -> Name { ship.read_name(@here) else panic("a PortName is a name") }
 
 fn CallOptions.read_call(self) -> Call {
+  here = @port_name()
+  match take read_plan(@plan) {
+    :ship(on_board) => Call(on_board, here)
+    :voyage(voyage) => {
+      index = voyage.manifest.calls.find(here)
+        else fail cli.invalid("restows", "--port {here} isn't in the plan's 'calls' line")
+      Call.of_voyage(voyage, index)
+    }
+  }
+}
+
+fn read_plan(file: cli.FileOrDash) -> Plan {
   // A stray byte does no harm in a comment, and anywhere else its line is refused.
-  Call(plan.parse(io.reader_or_stdin(@plan.path()).read_all().utf8_lossy()), @port_name())
+  plan.parse(io.reader_or_stdin(file.path()).read_all().utf8_lossy())
 }
 
 fn Shipyard.design(self) -> Design {

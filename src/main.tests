@@ -404,3 +404,109 @@ test "a plan with only covers is an empty ship" with scenarios {
     }
   })
 }
+
+test "a call's traces go to its leaving cargo, and then to its loads" with scenarios {
+  input = """
+    calls NLRTM DEHAM
+    cover H 06 01,03
+    box TEA 010182 DEHAM
+    box RICE 030182 NLRTM
+    box CHAIRS 020184 GBFXT
+    box BOOKS 060382 GBFXT
+    box PAPER 100184 GBFXT
+    load WINE 030182 DEHAM GBFXT
+    load OIL 050102 DEHAM GBFXT
+    load SALT 100182 DEHAM GBFXT
+    """
+  expected = """
+    DEHAM: 1 container leaving, 3 loading, 1 hatch cover to lift
+    Old count: 1
+    New count: 3
+    Extra lifts: 2
+      CHAIRS at 020184
+        is over TEA at 010182
+        will be over WINE at 030182
+      BOOKS at 060382
+        will be over cover H, which is over OIL at 050102
+
+    """
+  with_tool(() => {
+    expect run_command("compare - --port DEHAM", input: input) == CommandResult { stdout: expected }
+  })
+}
+
+test "a route to a load goes through other loads, and not through cargo that has left"
+    with scenarios {
+  input = """
+    calls X
+    box GONE 020184 X
+    load NEW 020186 X ON
+    load DEEP 010182 X ON
+    box TOP 030188 ON
+    """
+  expected = """
+    X: 1 container leaving, 2 loading, 0 hatch covers to lift
+    Old count: 0
+    New count: 1
+    Extra lifts: 1
+      TOP at 030188
+        is over GONE at 020184
+        will be over NEW at 020186
+        will be over NEW at 020186, which is over DEEP at 010182
+
+    """
+  with_tool(() => {
+    expect run_command("compare - --port X", input: input) == CommandResult { stdout: expected }
+  })
+}
+
+test "a later call bills what's then on board, in the plan's order" with scenarios {
+  input = """
+    load WINE 020176 nlrtm GBFXT
+    box TEA 020172 DEHAM
+    box TOYS 020174 GBFXT
+    box RICE 020176 NLRTM
+    box SOAP 020372 NLRTM
+    load OIL 040372 NLRTM GBFXT
+    load SALT 020178 GBFXT USNYC
+    calls nlrtm deham gbfxt
+    deck 72
+    """
+  expected = """
+    DEHAM: 1 container leaving, 0 hatch covers to lift
+    Restows: 2
+      WINE at 020176
+      TOYS at 020174
+
+    """
+  with_tool(() => {
+    expect run_command("count - --port deham", input: input) == CommandResult { stdout: expected }
+  })
+}
+
+test "the whole voyage is checked, whichever port is asked for" with scenarios {
+  input = """
+    calls NLRTM DEHAM GBFXT
+    box TEA 020182 USNYC
+    load WINE 020182 GBFXT USNYC
+    load OIL 010182 DEHAM USNYC
+    """
+  command = each("count - --port NLRTM", "compare - --port USNYC")
+  with_tool(() => {
+    expect run_command(command, input: input) == CommandResult {
+      exit_code: 1,
+      stderr: "restows: line 4: OIL at 010182 overlaps TEA at 020182\n",
+    }
+  })
+}
+
+test "a port that isn't a call is a wrong option" with scenarios {
+  command = "{each("count", "compare")} - --port GBFXT"
+  with_tool(() => {
+    expect run_command(command, input: "calls NLRTM DEHAM\nbox TEA 020182 GBFXT\n")
+      == CommandResult {
+        exit_code: 2,
+        stderr: "restows: --port GBFXT isn't in the plan's 'calls' line (see --help)\n",
+      }
+  })
+}

@@ -1,11 +1,18 @@
 // A stowage plan as text. It has a line for each cover and each container, and may have one for the
-// deck.
+// deck and one for a voyage's calls.
 import unicode
+import ./calls { Calls, RouteMistake }
+import ./manifest { Manifest }
 import ./old_module { OldModule }
+import ./piece { Piece }
 import ./position { Bay, Row, Tier, usual_deck }
 import ./ship { Container, Cover, Name, Ship }
+import ./voyage { Voyage }
 
 const highest_hold_tier = 49  // A `deck` line lifts this limit.
+
+// It's a voyage if it has a `calls` line.
+pub type Plan = ship(Ship) | voyage(Voyage)
 
 pub data BadLine { number: Int, reason: Text }
 pub data Empty {}
@@ -31,32 +38,81 @@ pub fn format(on_board: Ship) -> Text {
   text
 }
 
-pub fn parse(plan: Str) -> Ship {
-  claim if succeeds { result.containers.size + result.covers.size > 0 }
+pub fn parse(plan: Str) -> Plan {
+  claim if succeeds {
+    match result {
+      :ship(on_board) => on_board.containers.size + on_board.covers.size > 0
+      :voyage(voyage) => voyage.manifest.containers.size + voyage.manifest.ship.covers.size > 0
+    }
+  }
 
   lines = plan.trim_prefix("\u{feff}").lines()
 
-  // The other lines can't be judged without the deck, so it's read first.
-  var deck: Tier? = none
-  read_each(lines, line => read_deck(edit deck, line))
+  // The other lines can't be judged without the deck and the calls, so those are read first.
+  var deck: Tier? = none, calls: Calls? = none
+  read_each(lines, (_, line) => read_deck(edit deck, line))
+  read_each(lines, (_, line) => read_calls(edit calls, line))
 
-  var on_board = Ship(deck else usual_deck)
-  read_each(lines, line => add_line(edit on_board, line, is_deck_given: deck is not none))
+  parsed = match take calls {
+    some(given) => Plan.voyage(read_voyage(lines, deck, given))
+    none => Plan.ship(read_ship(lines, deck))
+  }
 
   // This is what comes from a pipe whose writer failed. A ship with no cargo still has covers.
-  if on_board.containers.is_empty() and on_board.covers.is_empty() { fail Empty {} }
+  if parsed.is_empty() { fail Empty {} }
+  parsed
+}
+
+fn Plan.is_empty(self) -> Bool {
+  match self {
+    :ship(on_board) => on_board.containers.is_empty() and on_board.covers.is_empty()
+    :voyage(voyage) =>
+      voyage.manifest.containers.is_empty() and voyage.manifest.ship.covers.is_empty()
+  }
+}
+
+fn read_ship(lines: [Str], deck: Tier?) -> Ship {
+  var on_board = Ship(deck else usual_deck)
+  read_each(lines, (_, line) => match take parse_piece(line, is_deck_given: deck is not none) {
+    some(:container(container)) => {
+      if container.origin is some(origin) { fail RouteMistake.not_a_call(origin) }
+      on_board.add_container(container)
+    }
+    some(:cover(cover)) => on_board.add_cover(cover)
+    none => {}
+  })
+
   on_board
 }
 
-fn read_each(lines: [Str], read_line: fn(Str) fails Mistake | ship.Conflict) {
+fn read_voyage(lines: [Str], deck: Tier?, take calls: Calls) -> Voyage {
+  var manifest = Manifest(deck else usual_deck, calls), load_lines = Map<Text, Int>()
+  read_each(lines, (number, line) => match take parse_piece(line, is_deck_given: deck is not none) {
+    some(:container(container)) => {
+      if container.origin is not none { load_lines[container.id] = number }
+      manifest.add_container(container)
+    }
+    some(:cover(cover)) => manifest.add_cover(cover)
+    none => {}
+  })
+
+  Voyage(manifest) catch misfit {
+    number = load_lines.get(misfit.load) else panic("each load has a line")
+    fail BadLine { number, reason: "{misfit.conflict}" }
+  }
+}
+
+fn read_each(lines: [Str], read_line: fn(Int, Str) fails Mistake | ship.Conflict | RouteMistake) {
   for index, line in lines {
-    read_line(line) catch e {
+    number = index + 1
+    read_line(number, line) catch e {
       reason = match e {
         Mistake(mistake) => mistake.reason
         ship.Conflict(conflict) => "{conflict}"
+        RouteMistake(mistake) => "{mistake}"
       }
 
-      fail BadLine { number: index + 1, reason }
+      fail BadLine { number, reason }
     }
   }
 }
@@ -77,28 +133,50 @@ fn read_deck(edit deck: Tier?, line: Str) {
   deck = parse_tier(tier)
 }
 
-fn add_line(edit on_board: Ship, line: Str, is_deck_given: Bool) {
+fn read_calls(edit calls: Calls?, line: Str) {
+  (content, _comment) = line.cut('#')
+  if content.words().first() != "calls" { return }
+
+  if calls is not none {
+    fail Mistake { reason: "a plan may only have one 'calls' line" }
+  }
+
+  check_line_breaks(line)  // If it has run into the next line, that line's words aren't ports.
+  words = content.words().list()
+  if words.size < 2 { fail Mistake { reason: "expected 'calls PORT...'" } }
+
+  var given = Calls()
+  for word in words[1..] { given.add(parse_name(word)) }
+  calls = given
+}
+
+// Returns none for a line that's blank, or that has been read already.
+fn parse_piece(line: Str, is_deck_given: Bool) -> Piece? {
   check_line_breaks(line)
 
   (content, _comment) = line.cut('#')
-  match content.words().list() {
-    [] | ["deck", _] => {}
-    ["box", id, code, destination] => {
-      box = parse_box(id, code, destination)
-      if not is_deck_given and needs_deck_line(box) {
-        fail Mistake {
-          reason: "tier {box.position.tier} is too high for a hold, so add a 'deck TIER' line "
-            + "to say where the deck begins",
-        }
-      }
-
-      on_board.add_container(box)
+  box = match content.words().list() {
+    [] | ["deck", _] | ["calls", ..] => return none
+    ["cover", name, bays, rows] => return :cover(parse_cover(name, bays, rows))
+    ["box", id, code, destination] => parse_box(id, code, destination)
+    ["load", id, code, origin, destination] => Container {
+      ..parse_box(id, code, destination),
+      origin: parse_name(origin),
     }
-    ["cover", name, bays, rows] => on_board.add_cover(parse_cover(name, bays, rows))
     else => fail Mistake {
-      reason: "expected 'box ID POSITION PORT' or 'cover NAME BAYS ROWS' or 'deck TIER'",
+      reason: "expected 'box ID POSITION PORT' or 'cover NAME BAYS ROWS' or 'deck TIER' "
+        + "or 'calls PORT...' or 'load ID POSITION FROM TO'",
     }
   }
+
+  if not is_deck_given and needs_deck_line(box) {
+    fail Mistake {
+      reason: "tier {box.position.tier} is too high for a hold, so add a 'deck TIER' line "
+        + "to say where the deck begins",
+    }
+  }
+
+  :container(box)
 }
 
 // It's beneath the usual deck, but no hold is that deep.

@@ -1,8 +1,9 @@
 import ./position { Position }
-import ./small_ships { SmallBox, SmallCover, SmallDeck, small_ship }
+import ./small_ships { SmallBox, SmallCover, SmallDeck, parse_ship, small_ship }
 
 test "a plan has covers and boxes, among comments and blank lines" {
-  parsed = parse("\u{feff}# Bay 2\r\ncover h1 01-03 02,00\r\n\r\n\tbox  a1 0020082 nlrtm # reefer")
+  parsed =
+    parse_ship("\u{feff}# Bay 2\r\ncover h1 01-03 02,00\r\n\r\n\tbox  a1 0020082 nlrtm # reefer")
   expect parsed.covers == [Cover { name: "H1", first_bay: 1, last_bay: 3, rows: [2, 0] }]
   expect parsed.containers == [
     Container { id: "A1", position: Position { bay: 2, row: 0, tier: 82 }, destination: "NLRTM" },
@@ -10,15 +11,19 @@ test "a plan has covers and boxes, among comments and blank lines" {
 }
 
 // A break that has nothing after it, or nothing before it, hides nothing.
-expect parse("# Bay 1\r\r\n\u{c}box A 010182 ON\r").containers.size == 1
+expect parse_ship("# Bay 1\r\r\n\u{c}box A 010182 ON\r").containers.size == 1
 
 expect parse("") fails Empty {}
 expect parse("# nothing was written\n\ndeck 72\n") fails Empty {}
-expect parse("cover H 06 1").covers == [Cover { name: "H", first_bay: 6, last_bay: 6, rows: [1] }]
+
+expect parse_ship("cover H 06 1").covers
+  == [Cover { name: "H", first_bay: 6, last_bay: 6, rows: [1] }]
+
+const unknown_line: Str = "expected 'box ID POSITION PORT' or 'cover NAME BAYS ROWS' or 'deck TIER' or 'calls PORT...' or 'load ID POSITION FROM TO'"
 
 test "a mistake is reported with its line" {
   (line, reason) = each(
-    ("box B 010184", "expected 'box ID POSITION PORT' or 'cover NAME BAYS ROWS' or 'deck TIER'"),
+    ("box B 010184", unknown_line),
     ("box B 1-1-84 ON", "a position is six or seven digits, for bay, row and tier"),
     ("box B 010100 ON", "tiers are numbered from 01"),
     ("box B 010184 O.N", "'O.N' may only have letters, digits, - and _"),
@@ -37,6 +42,11 @@ test "a mistake is reported with its line" {
     ("deck 00", "'00' isn't a tier from 01 to 99"),
     ("deck 100", "'100' isn't a tier from 01 to 99"),
     ("deck +72", "'+72' isn't a tier from 01 to 99"),
+    ("calls # X", "expected 'calls PORT...'"),
+    ("calls X Y x", "the ship calls at X twice"),
+    ("calls X,Y", "'X,Y' may only have letters, digits, - and _"),
+    ("calls X\rbox B 010184 ON", "lines have to end with LF or CR LF"),
+    ("load B 010184 X ON", "X isn't in a 'calls' line, so nothing can load there"),
   )
   _ = parse("box A 010182 ON\n\n{line}") catch e {
     expect e is BadLine(bad) and bad == BadLine { number: 3, reason }
@@ -52,11 +62,11 @@ expect parse("box A 020182 ON\nbox B 040184 ON") fails BadLine {
 }
 
 test "the deck begins at 80, unless a line says otherwise" {
-  expect parse("box deck 010182 deck # deck 72").deck == 80
-  expect parse("\u{feff}deck 072\r\nbox A 010182 ON").deck == 72
+  expect parse_ship("box deck 010182 deck # deck 72").deck == 80
+  expect parse_ship("\u{feff}deck 072\r\nbox A 010182 ON").deck == 72
 
   tier = each(1..=99)
-  expect parse("box A 010182 ON\n\tdeck  {tier}# deck 5").deck == tier
+  expect parse_ship("box A 010182 ON\n\tdeck  {tier}# deck 5").deck == tier
 }
 
 test "a box at a tier from 50 to 79 needs a deck line, and any will do" {
@@ -65,10 +75,12 @@ test "a box at a tier from 50 to 79 needs a deck line, and any will do" {
   if 50 <= tier <= 79 {
     expect parse(plan) fails BadLine { number: 2, .. }
   } else {
-    expect parse(plan).containers.size == 1
+    expect parse_ship(plan).containers.size == 1
   }
 
-  for deck in [1, 72, 80, 99] { expect parse("{plan}\ndeck {deck}").containers.size == 1 }
+  for deck in [1, 72, 80, 99] {
+    expect parse_ship("{plan}\ndeck {deck}").containers.size == 1
+  }
 }
 
 test "a box that needs a deck line is reported in its turn" {
@@ -97,7 +109,7 @@ test "a deck line says which of the long boxes before it have to line up" {
     reason: "B at 040182 and A at 020172 are long boxes that don't line up",
   }
 
-  expect parse("box A 020180 ON\nbox B 040182 ON\ndeck 82").containers.size == 2
+  expect parse_ship("box A 020180 ON\nbox B 040182 ON\ndeck 82").containers.size == 2
 }
 
 test "a plan reads back as it was written" (
@@ -111,7 +123,7 @@ test "a plan reads back as it was written" (
     return
   }
 
-  parsed = parse(format(written))
+  parsed = parse_ship(format(written))
   expect parsed.deck == written.deck
   expect parsed.containers == written.containers and parsed.covers == written.covers
 }
@@ -125,7 +137,7 @@ test "so does a cover in any bays and rows" (a: Bay, b: Bay, row: Row, others: L
     rows: others + [row],
   })
 
-  expect parse(format(written)).covers == written.covers
+  expect parse_ship(format(written)).covers == written.covers
 }
 
 // All that Unicode counts as the end of a line, and so all that an editor may show as one.
@@ -156,7 +168,7 @@ test "no box or cover is dropped, however the lines end" (lines: [Line; 4]) {
     plan.add(line.ending.chars)
   }
 
-  parsed = parse(plan) catch e {
+  parsed = parse_ship(plan) catch e {
     match e {
       BadLine(bad) => expect lines.find_where(line => not line.ending.is_allowed) == bad.number - 1
       Empty(_) => expect lines.all(line => line.kind is :comment)
@@ -167,4 +179,67 @@ test "no box or cover is dropped, however the lines end" (lines: [Line; 4]) {
 
   expect parsed.containers.size == lines.count(line => line.kind is :box)
   expect parsed.covers.size == lines.count(line => line.kind is :cover)
+}
+
+test "a voyage's lines may come anywhere, and its boxes keep their order" {
+  parsed = parse("load w 020176 x far # wine\nbox T 020172 Y\n\tcalls  x y# z\ndeck 72")
+  :voyage(voyage) = parsed else panic("it has a calls line")
+  place = Position { bay: 2, row: 1, tier: 76 }
+  expect voyage.manifest.calls.ports == ["X", "Y"] and voyage.manifest.ship.deck == 72
+  expect voyage.manifest.containers == [
+    Container { id: "W", position: place, destination: "FAR", origin: "X" },
+    Container { id: "T", position: Position { ..place, tier: 72 }, destination: "Y" },
+  ]
+}
+
+expect parse("calls X Y\ndeck 72") fails Empty {}
+expect parse("calls X\nload A 010182 X Y") is :voyage(_)
+expect parse("calls X\ncover H 02 01") is :voyage(_)
+
+test "a mistake in a voyage is reported with its line" {
+  (line, reason) = each(
+    ("calls X Y", "a plan may only have one 'calls' line"),
+    ("load B 010184 X", unknown_line),
+    ("load B 010100 X ON", "tiers are numbered from 01"),
+    ("load B 010184 X. ON", "'X.' may only have letters, digits, - and _"),
+    ("load a 010184 Y ON", "A is listed twice"),
+    ("load B 010184 ON FAR", "ON isn't in a 'calls' line, so nothing can load there"),
+    ("load B 010184 Y y", "Y doesn't come after Y, where this box loads"),
+    ("load B 010184 Y X", "X doesn't come after Y, where this box loads"),
+    ("load B 010182 X ON", "B at 010182 overlaps A at 020182"),
+    ("load B 040184 X ON", "B at 040184 and A at 020182 are long boxes that don't line up"),
+    ("box B 030182 ON", "B at 030182 overlaps A at 020182"),
+  )
+  _ = parse("calls X Y\nbox A 020182 Y\n{line}") catch e {
+    expect e is BadLine(bad) and bad == BadLine { number: 3, reason }
+    return
+  }
+
+  expect false
+}
+
+test "a load at a tier from 50 to 79 needs a deck line too" {
+  plan = "calls X\nload A 0101{each(50, 79)} X ON"
+  expect parse(plan) fails BadLine { number: 2, .. }
+  expect parse("{plan}\ndeck 80") is :voyage(_)
+}
+
+test "mistakes come in the order of deck, calls, other lines, and loads that don't fit" {
+  lines = [
+    "calls X Y",
+    "load AT_Y 010182 Y ON",
+    "load AT_X 030182 X ON",
+    "box STAYS 020182 ON",
+    "load STAYS 010184 X ON",
+    "junk",
+    "calls X",
+    "deck 0",
+  ]
+  (size, number) = each((8, 8), (7, 7), (6, 5), (4, 3))
+  _ = parse(lines[..size].join("\n")) catch e {
+    expect e is BadLine(bad) and bad.number == number
+    return
+  }
+
+  expect false
 }

@@ -1,5 +1,6 @@
 // Generated ships for tests. They're crowded, so that things often overlap, and may be odd in any
 // way that a plan can be, with gaps in stacks, open holds and covers that share rows.
+import ./plan
 import ./position { Position, Tier }
 import ./ship { Container, Cover, Ship }
 
@@ -34,5 +35,11 @@ pub fn small_ship(boxes: [SmallBox], covers: [SmallCover], deck: SmallDeck) -> S
     })
   }
 
+  ship
+}
+
+// Reads a plan that has no `calls` line.
+pub fn parse_ship(text: Str) -> Ship {
+  :ship(ship) = plan.parse(text) else panic("this plan isn't a voyage")
   ship
 }

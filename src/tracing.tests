@@ -1,9 +1,8 @@
-import ./plan
 import ./ship { Ship }
-import ./small_ships { SmallBox, SmallCover, SmallDeck, small_ship }
+import ./small_ships { SmallBox, SmallCover, SmallDeck, parse_ship, small_ship }
 
 test "a deck box is traced through a cover and a long box" {
-  ship = plan.parse("cover H 03 01,03\nbox X 010102 HERE\nbox LONG 020104 ON\nbox DECK 030382 ON")
+  ship = parse_ship("cover H 03 01,03\nbox X 010102 HERE\nbox LONG 020104 ON\nbox DECK 030382 ON")
   [cargo, long, deck] = ship.containers else panic("there are three")
   expect Tracer(count.lifts(ship, :unloading("HERE"))).routes(deck)
     == [Route { via: [:cover(ship.covers[0]), :container(long)], cargo: [cargo] }]
@@ -11,7 +10,7 @@ test "a deck box is traced through a cover and a long box" {
 
 test "a box on two covers is traced through the one that's straight over the cargo" {
   (place, nearest) = each(("010102", 0), ("030102", 1))
-  ship = plan.parse("""
+  ship = parse_ship("""
     cover FORE 01 01,03
     cover AFT 03 01,03
     box X {place} HERE
@@ -78,6 +77,6 @@ fn expect_no_shortcut(ship: Ship, restow: Container, route: Route) {
 }
 
 test "a box that's over nothing lifted has no routes" {
-  ship = plan.parse("box X 010184 HERE\nbox FREE {each("010182", "020182", "030186")} ON")
+  ship = parse_ship("box X 010184 HERE\nbox FREE {each("010182", "020182", "030186")} ON")
   expect Tracer(count.lifts(ship, :unloading("HERE"))).routes(ship.containers[1]).is_empty()
 }
