@@ -5,13 +5,15 @@ import ./call { Call }
 import ./compare
 import ./made_up { Design }
 import ./plan { Plan }
+import ./repeats { RestowLog }
 import ./report
 import ./ship { Name }
 
-// Counts the containers that have to be lifted aside to unload a ship.
+// Counts the containers that have to be lifted aside to unload and load a ship.
 type Command =
   | count(CallOptions)              // list the restows to bill
   | compare(CallOptions, Detail)    // run the old and new counts, and trace each extra lift
+  | voyage(VoyageOptions)           // total both counts for every call of a voyage
   | make(Shipyard)                  // print the plan of a made-up ship, whose first port is NLRTM
   | trial(Trial, Shipyard, Detail)  // compare the two counts on made-up ships
 
@@ -19,6 +21,10 @@ type Command =
 data CallOptions {
   plan: cli.FileOrDash,  // the stowage plan, or - for standard input
   here: PortName,        // the port where the ship is calling
+}
+
+data VoyageOptions {
+  plan: cli.FileOrDash,  // the stowage plan, with a calls line, or - for standard input
 }
 
 data Detail {
@@ -43,7 +49,9 @@ Trial is cli.Cli { shows_traces as "--trace" }
 Shipyard is cli.Cli { is_plain as "--plain" }
 Detail is cli.Cli { names_all as "--all" }
 CallOptions is cli.Cli { plan as "PLAN", here as "--port PORT" }
+VoyageOptions is cli.Cli { plan as "PLAN" }
 
+type NoCalls {}
 type ShipCount = u32 where it >= 1
 type PortName = Text where ship.read_name(it) is not none, "may only have letters, digits, - and _"
 
@@ -80,7 +88,7 @@ fn run_trial(trial: Trial, yard: Shipyard, detail: Detail) {
   for seed in Int(yard.seed)..=last_seed {
     call = Call(made_up.make_ship(yard.design(), seed), made_up.first_port)
     compared = compare.both_counts(call)
-    tallies.push(report.Tally(seed, call.arriving.containers.size, compared))
+    tallies.push(report.Tally("{seed}", call, compared))
     if trial.shows_traces or detail.names_all {
       traced = report.comparison(compared, made_up.first_port, detail.names_all)
       io.write_stdout("Seed {seed} at {traced}\n")
@@ -88,6 +96,22 @@ fn run_trial(trial: Trial, yard: Shipyard, detail: Detail) {
   }
 
   io.write_stdout(report.trial(tallies))
+}
+
+fn run_voyage(options: VoyageOptions) {
+  :voyage(voyage) = read_plan(options.plan) else fail NoCalls {}
+  last_leg = voyage.manifest.calls.ports.size
+
+  var tallies = List<report.Tally>(), log = RestowLog()
+  for index in 0..last_leg {
+    call = Call.of_voyage(voyage, index)
+    compared = compare.both_counts(call)
+    tallies.push(report.Tally(call.here, call, compared))
+    log.add(call.here, compared.bill.restows)
+  }
+
+  still_on_board = voyage.containers_on(last_leg).size
+  io.write_stdout(report.voyage(tallies, still_on_board, log.repeats(voyage.manifest.containers)))
 }
 
 fn run(command: Command) {
@@ -100,6 +124,7 @@ fn run(command: Command) {
       call = options.read_call()
       io.write_stdout(report.comparison(compare.both_counts(call), call.here, detail.names_all))
     }
+    :voyage(options) => run_voyage(options)
     :make(yard) => io.write_stdout(plan.format(made_up.make_ship(yard.design(), yard.seed)))
     :trial(trial, yard, detail) => run_trial(trial, yard, detail)
   }
@@ -112,6 +137,7 @@ fn main() -> u8 {
       plan.BadLine(line) =>
         io.report(1, "restows: line {line.number}: {system.unquoted_line(line.reason)}")
       plan.Empty(_) => io.report(1, "restows: the plan is empty")
+      NoCalls(_) => io.report(1, "restows: add a 'calls PORT...' line to say where the ship calls")
       cli.Error(error) => cli.report(error)
       io.Error(reason) => io.report(2, "restows: {reason}")
     }

@@ -4,9 +4,15 @@ import ./ship { Container, Ship }
 import ./small_ships { SmallBox, SmallCover, SmallDeck, small_ship }
 
 const example: [u8] = embed "../examples/bay.plan"
+const example_voyage: [u8] = embed "../examples/voyage.plan"
 
 fn with_tool(scene: fn()) {
-  scenarios.run(main, autostart: false, files: [("bay.plan", example)], scene)
+  scenarios.run(
+    main,
+    autostart: false,
+    files: [("bay.plan", example), ("voyage.plan", example_voyage)],
+    scene,
+  )
 }
 
 test "count lists the restows" with scenarios {
@@ -508,5 +514,71 @@ test "a port that isn't a call is a wrong option" with scenarios {
         exit_code: 2,
         stderr: "restows: --port GBFXT isn't in the plan's 'calls' line (see --help)\n",
       }
+  })
+}
+
+test "voyage totals every call, and lists what's restowed more than once" with scenarios {
+  expected = """
+    Port   Leaving  Loading  Covers  Old  New  Extra
+    NLRTM        1        0       1    1    2      1
+    DEHAM        1        1       1    0    1      1
+    GBFXT        1        0       0    0    0      0
+    Total        3        1       2    1    3      2
+    Still on board: 1
+    Restowed more than once: 1
+      SHOES at 020382: NLRTM, DEHAM
+
+    """
+  with_tool(() => {
+    expect run_command("voyage voyage.plan") == CommandResult { stdout: expected }
+  })
+}
+
+test "a box isn't billed where it's loaded, or where it leaves" with scenarios {
+  input = """
+    calls NLRTM DEHAM
+    cover H 02 01
+    load TOYS 020182 NLRTM DEHAM
+    load COFFEE 020102 NLRTM DEHAM
+    """
+  expected = """
+    Port   Leaving  Loading  Covers  Old  New  Extra
+    NLRTM        0        2       1    0    0      0
+    DEHAM        2        0       1    0    0      0
+    Total        2        2       2    0    0      0
+    Still on board: 0
+    Restowed more than once: 0
+
+    """
+  with_tool(() => {
+    expect run_command("voyage -", input: input) == CommandResult { stdout: expected }
+  })
+}
+
+test "a load for an earlier call is reported ahead of one that doesn't fit" with scenarios {
+  input = """
+    calls NLRTM DEHAM
+    box TEA 020182 USNYC
+    load WINE 020182 NLRTM DEHAM
+    load OIL 020184 DEHAM NLRTM
+    """
+  with_tool(() => {
+    expect run_command("voyage -", input: input) == CommandResult {
+      exit_code: 1,
+      stderr: "restows: line 4: NLRTM doesn't come after DEHAM, where this box loads\n",
+    }
+  })
+}
+
+test "voyage asks for a calls line, if nothing else is wrong" with scenarios {
+  with_tool(() => {
+    expect run_command("voyage -", input: "box TEA 020182 NLRTM\n") == CommandResult {
+      exit_code: 1,
+      stderr: "restows: add a 'calls PORT...' line to say where the ship calls\n",
+    }
+
+    expect run_command("voyage -", input: "box A 020182 X\nbox A 020184 X")
+      == CommandResult { exit_code: 1, stderr: "restows: line 2: A is listed twice\n" }
+    expect run_command("voyage -", input: each("", "calls X")) == refused_as_empty
   })
 }

@@ -1,7 +1,8 @@
 // The text that the commands print.
 import unicode
-import ./call { Bill }
+import ./call { Bill, Call }
 import ./compare { Comparison }
+import ./repeats { Repeat }
 import ./tracing { Route, Tracer }
 
 // A cover can be over dozens of containers, which would be repeated for each box on it.
@@ -54,21 +55,23 @@ fn describe(route: Route, names_all: Bool) -> Text {
   text
 }
 
-// One ship's line in a trial.
+// A line of a table, for one ship of a trial or one call of a voyage.
 pub data Tally {
-  seed: Int,
+  label: Text,
   on_board: Int,
   leaving: Int,
+  loading: Int,
   covers: Int,
   old_count: Int,
   new_count: Int,
 }
 
-pub fn Tally.new(seed: Int, on_board: Int, compared: Comparison) -> Tally {
+pub fn Tally.new(take label: Text, call: Call, compared: Comparison) -> Tally {
   Tally {
-    seed,
-    on_board,
+    label,
+    on_board: call.arriving.containers.size,
     leaving: compared.bill.unloading.cargo.size,
+    loading: compared.bill.loading.cargo.size,
     covers: compared.bill.covers.size,
     old_count: compared.old_count,
     new_count: compared.bill.restows.size,
@@ -76,17 +79,34 @@ pub fn Tally.new(seed: Int, on_board: Int, compared: Comparison) -> Tally {
 }
 
 pub fn trial(tallies: [Tally]) -> Text {
-  var rows: List<List<Text>> = [["Seed", "On board", "Leaving", "Covers", "Old", "New", "Extra"]]
-  for tally in tallies { rows.push(total_row("{tally.seed}", [tally])) }
-  rows.push(total_row("Total", tallies))
+  tabulate(["Seed", "On board", "Leaving"], tallies, tally => (tally.on_board, tally.leaving))
+}
+
+pub fn voyage(tallies: [Tally], still_on_board: Size, repeats: [Repeat]) -> Text {
+  var text =
+    tabulate(["Port", "Leaving", "Loading"], tallies, tally => (tally.leaving, tally.loading))
+  text.add("Still on board: {still_on_board.with_commas()}\n")
+  text.add("Restowed more than once: {repeats.size.with_commas()}\n")
+  for repeat in repeats {
+    text.add("  {repeat.container}: {repeat.ports.join(", ")}\n")
+  }
+
+  text
+}
+
+// The tables differ in their first three columns, which are the label and two counts of boxes.
+fn tabulate(headings: List<Text>, tallies: [Tally], boxes: fn(Tally) -> (Int, Int)) -> Text {
+  var rows: List<List<Text>> = [headings + ["Covers", "Old", "New", "Extra"]]
+  for tally in tallies { rows.push(total_row(tally.label, [tally], boxes)) }
+  rows.push(total_row("Total", tallies, boxes))
   unicode.format_table(rows, [:left, :right, :right, :right, :right, :right, :right])
 }
 
-fn total_row(label: Str, tallies: [Tally]) -> List<Text> {
+fn total_row(label: Str, tallies: [Tally], boxes: fn(Tally) -> (Int, Int)) -> List<Text> {
   [
     label,
-    tallies.sum(tally => tally.on_board).with_commas(),
-    tallies.sum(tally => tally.leaving).with_commas(),
+    tallies.sum(tally => boxes(tally).0).with_commas(),
+    tallies.sum(tally => boxes(tally).1).with_commas(),
     tallies.sum(tally => tally.covers).with_commas(),
     tallies.sum(tally => tally.old_count).with_commas(),
     tallies.sum(tally => tally.new_count).with_commas(),

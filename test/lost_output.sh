@@ -6,7 +6,8 @@ if ! test -w /dev/full; then
 fi
 
 echo 'box A 010182 X' > plan
-for command in 'count plan --port X' 'compare plan --port X' make trial; do
+echo 'calls X' | cat - plan > voyage
+for command in 'count plan --port X' 'compare plan --port X' 'voyage voyage' make trial; do
   "$PROGRAM" $command > /dev/full 2> message
   test $? -eq 2 && grep -q '^restows: ' message || exit 1
 done
