@@ -2,6 +2,8 @@ import server/scenarios { CommandResult, run_command, write_file }
 import ./position { Position }
 import ./ship { Container, Ship }
 import ./small_ships { SmallBox, SmallCover, SmallDeck, small_ship }
+import ./small_voyages { SmallTrip, small_calls }
+import ./voyage_model { Model, ModelCall }
 
 const example: [u8] = embed "../examples/bay.plan"
 const example_voyage: [u8] = embed "../examples/voyage.plan"
@@ -580,5 +582,114 @@ test "voyage asks for a calls line, if nothing else is wrong" with scenarios {
     expect run_command("voyage -", input: "box A 020182 X\nbox A 020184 X")
       == CommandResult { exit_code: 1, stderr: "restows: line 2: A is listed twice\n" }
     expect run_command("voyage -", input: each("", "calls X")) == refused_as_empty
+  })
+}
+
+// This starts with a cover, so that it's never empty.
+fn model_of(trips: [SmallTrip], covers: [SmallCover], deck: SmallDeck) -> Model {
+  Model {
+    calls: small_calls,
+    boxes: List.filled_by(trips.size, index => trips[index].container(index, deck)),
+    covers: small_ship([], [SmallCover { bays: (1, 1), rows: [0] }] + covers, deck).covers,
+    deck,
+  }
+}
+
+fn Model.leave_misfits_ashore(edit self) {
+  _ = @sail() catch refused {
+    @boxes.retain(box => box != refused.box)
+    return @leave_misfits_ashore()
+  }
+}
+
+fn model_bill(made: ModelCall) -> Text {
+  loading = if made.loading > 0 { " {made.loading} loading," } else { "" }
+  "{made.here}: {made.leaving.with_noun("container")} leaving,{loading} "
+    + "{made.covers.with_noun("hatch cover")} to lift\nRestows: {made.restows.size}\n"
+    + made.restows.map(box => "  {box}\n").join("")
+}
+
+fn model_row(label: Str, made: [ModelCall]) -> Text {
+  old_count = made.sum(call => call.old_count)
+  new_count = made.sum(call => call.restows.size)
+  "{label} {made.sum(call => call.leaving)} {made.sum(call => call.loading)} "
+    + "{made.sum(call => call.covers)} {old_count} {new_count} {new_count - old_count}"
+}
+
+// These have one space between their words.
+fn model_voyage_lines(boxes: [Container], made: [ModelCall]) -> List<Text> {
+  repeats = boxes.filter_map(box => {
+    ports = made.filter(call => call.restows.has(box)).map(call => call.here)
+    if ports.size > 1 { "{box}: {ports.join(", ")}" } else { none }
+  })
+
+  var lines: List<Text> = ["Port Leaving Loading Covers Old New Extra"]
+  for call in made { lines.push(model_row(call.here, [call])) }
+  lines.push(model_row("Total", made))
+  lines.push("Still on board: {made[made.size - 1].sailing}")
+  lines.push("Restowed more than once: {repeats.size}")
+  lines + repeats
+}
+
+test "a voyage is billed as the slow model bills it" (
+  trips: [SmallTrip; 24],
+  covers: List<SmallCover>,
+  deck: SmallDeck,
+) with scenarios {
+  var model = model_of(trips, covers, deck)
+  model.leave_misfits_ashore()
+  (made, input) = (model.sail(), model.plan())
+  with_tool(() => {
+    for call in made {
+      expect run_command("count - --port {call.here}", input: input)
+        == CommandResult { stdout: model_bill(call) }
+    }
+
+    printed = run_command("voyage -", input: input).stdout
+    expect printed.lines().map(line => line.words().list().join(" "))
+      == model_voyage_lines(model.boxes, made)
+  })
+}
+
+test "a voyage is refused just where the slow model refuses it" (
+  trips: [SmallTrip; 8],
+  deck: SmallDeck,
+) with scenarios {
+  model = model_of(trips, [], deck)
+  with_tool(() => {
+    answer = run_command("count - --port P", input: model.plan())
+    _ = model.sail() catch refused {
+      index = model.boxes.find(refused.box) else panic("it's one of the boxes")
+      expect answer.exit_code == 1 and answer.stdout == ""
+      expect answer.stderr.starts_with("restows: line {index + 1}: {refused.box} ")
+      return
+    }
+
+    expect answer.exit_code == 0
+  })
+}
+
+test "wherever a voyage's deck begins, only the printed positions change" (
+  trips: [SmallTrip; 24],
+  covers: List<SmallCover>,
+  deck: SmallDeck,
+) with scenarios {
+  var low = model_of(trips, covers, deck)
+  low.leave_misfits_ashore()
+  high = Model {
+    ..low,
+    deck: 96,
+    boxes: low.boxes.map(box => {
+      tier = box.position.tier + if box.position.tier >= deck { 96 - deck } else { 0 }
+      Container { ..box, position: Position { ..box.position, tier } }
+    }),
+  }
+
+  with_tool(() => {
+    for command in ["compare - --port Q --all", "voyage -"] {
+      var stdout = run_command(command, input: low.plan()).stdout
+      for index, box in low.boxes { stdout = stdout.replace("{box}", "{high.boxes[index]}") }
+      expect run_command(command, input: high.plan()) == CommandResult { stdout }
+    }
   })
 }

@@ -1,0 +1,117 @@
+// A slow, plain version of a voyage, written from the rules in README.md. It sails the ship from
+// port to port, and uses none of the program's functions, so that it can't share their mistakes.
+import ./position { Position }
+import ./ship { Container, Cover, Name }
+
+pub data Model { calls: List<Name>, boxes: List<Container>, covers: List<Cover>, deck: Int }
+
+pub data ModelCall {
+  here: Name,
+  leaving: Size,
+  loading: Size,
+  covers: Size,
+  old_count: Size,
+  restows: List<Container>,
+  sailing: Size,
+}
+
+pub data Refused { box: Container }
+
+pub fn Model.sail(self) -> List<ModelCall> {
+  var on_board = List<Container>(), made = List<ModelCall>()
+  @load(edit on_board, @boxes.filter(box => box.origin is none))
+  for here in @calls {
+    arriving = on_board
+    leaving = arriving.filter(box => box.destination == here)
+    staying = arriving.filter(box => box.destination != here)
+    loads = @boxes.filter(box => box.origin == here)
+    on_board = copy staying
+    @load(edit on_board, loads)
+
+    lifted = @names_lifted(arriving, leaving) + @names_lifted(on_board, loads)
+    made.push(ModelCall {
+      here,
+      leaving: leaving.size,
+      loading: loads.size,
+      covers: @covers.count(cover => lifted.has(cover.name)),
+      old_count: staying.count(
+        box => (leaving + loads).any(cargo => is_straight_above(box, cargo))
+      ),
+      restows: @boxes.filter(box => staying.has(box) and lifted.has(box.id)),
+      sailing: on_board.size,
+    })
+  }
+
+  made
+}
+
+fn Model.load(self, edit on_board: List<Container>, boxes: [Container]) {
+  for box in boxes {
+    if on_board.any(other => @clash(box.position, other.position)) { fail Refused { box } }
+    on_board.push(box)
+  }
+}
+
+fn Model.clash(self, a: Position, b: Position) -> Bool {
+  if a.row != b.row { return false }
+  match (a.bay - b.bay).abs() {
+    0 | 1 => a.tier == b.tier
+    2 => a.bay % 2 == 0 and (a.tier >= @deck) == (b.tier >= @deck)
+    else => false
+  }
+}
+
+fn is_straight_above(upper: Container, lower: Container) -> Bool {
+  (a, b) = (upper.position, lower.position)
+  a.bay == b.bay and a.row == b.row and a.tier > b.tier
+}
+
+data Thing { name: Text, first_bay: Int, last_bay: Int, rows: List<Int>, height: F64 }
+
+fn Thing.reaches(self, bay: Int) -> Bool { @first_bay - 1 <= bay <= @last_bay + 1 }
+
+fn Thing.is_over(self, lower: Thing) -> Bool {
+  @height > lower.height
+    and @rows.any(row => lower.rows.has(row))
+    and [1, 3, 5, 7].any(bay => @reaches(bay) and lower.reaches(bay))
+}
+
+fn Model.names_lifted(self, on_board: [Container], cargo: [Container]) -> List<Text> {
+  things = on_board.map(box => {
+    Position { bay, row, tier } = box.position
+    Thing { name: box.id, first_bay: bay, last_bay: bay, rows: [row], height: F64(tier) }
+  })
+    + @covers.map(cover => Thing {
+      name: cover.name,
+      first_bay: cover.first_bay,
+      last_bay: cover.last_bay,
+      rows: cover.rows.map(row => row),
+      height: F64(@deck) - 0.5,
+    })
+
+  var lifted = things.filter(thing => cargo.any(box => box.id == thing.name))
+  loop {
+    more =
+      things.filter(upper => not lifted.has(upper) and lifted.any(lower => upper.is_over(lower)))
+    if more.is_empty() { return lifted.map(thing => thing.name) }
+    lifted.append(more)
+  }
+}
+
+// The boxes come first, so a box's line follows from its index.
+pub fn Model.plan(self) -> Text {
+  var text = ""
+  for box in @boxes {
+    text.add(match box.origin {
+      some(origin) => "load {box.id} {box.position} {origin} {box.destination}\n"
+      none => "box {box.id} {box.position} {box.destination}\n"
+    })
+  }
+
+  for cover in @covers {
+    rows = cover.rows.map(row => "{row}").join(",")
+    text.add("cover {cover.name} {cover.first_bay}-{cover.last_bay} {rows}\n")
+  }
+
+  text + "calls {@calls.join(" ")}\ndeck {@deck}\n"
+}
