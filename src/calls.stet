@@ -3,7 +3,7 @@ import ./ship { Container, Name }
 
 pub type Calls { pub readonly ports: List<Name> = [], indexes: Map<Text, Size> = Map() }
   claim every i in 0..@ports.size { @indexes.get(@ports[i]) == i }
-  claim every name: Text { @indexes.get(name) == @ports.find(name) }
+  claim every name: Name { @indexes.get(name) == @ports.find(name) }
 
 pub type RouteMistake = called_twice(Name) | not_a_call(Name) | not_onward(from: Name, to: Name)
 
@@ -32,7 +32,7 @@ pub fn Calls.add(edit self, take name: Name) {
   @ports.push(name)
 }
 
-pub fn Calls.find(self, name: Str) -> Size? {
+pub fn Calls.find(self, name: Name) -> Size? {
   claim result == @ports.find(name)
 
   @indexes.get(name)
@@ -62,4 +62,4 @@ pub fn Calls.is_aboard(self, container: Container, leg: Size) -> Bool {
   has_come and not @has_left(container.destination, leg)
 }
 
-fn Calls.has_left(self, name: Str, leg: Size) -> Bool { @find(name) is some(index) and index < leg }
+fn Calls.has_left(self, name: Name, leg: Size) -> Bool { @find(name) is some(index) and index < leg }

@@ -49,7 +49,15 @@ fn check_loads(manifest: Manifest, index: Size) {
   })
 
   var on_board = stow(manifest, staying, index)
-  for load in loads {
+  for at, load in loads {
+    invariant on_board.containers == staying + loads[..at]
+    invariant on_board.covers == manifest.ship.covers and on_board.deck == manifest.ship.deck
+
+    prove manifest.containers.has(load) and calls.is_aboard(load, index + 1)
+    prove every other in on_board.containers {
+      other.id != load.id and manifest.containers.has(other) and calls.is_aboard(other, index + 1)
+    }
+
     on_board.add_container(load) catch conflict { fail Misfit { load: load.id, conflict } }
   }
 }
