@@ -57,9 +57,11 @@ pub data Bill { unloading: Lifts, loading: Lifts, restows: List<Container>, cove
 
 pub fn Call.bill(self) -> Bill {
   claim never panics
+  claim lifts(@arriving, :unloading(@here)) returns _
   claim result.unloading == lifts(@arriving, :unloading(@here))
   claim match @sailing {
-    some(sailing) => result.loading == lifts(sailing, :loading(@here))
+    some(sailing) => lifts(sailing, :loading(@here)) returns _
+      and result.loading == lifts(sailing, :loading(@here))
     none => result.loading == Lifts { cargo: [], restows: [], covers: [], deck: @arriving.deck }
   }
 

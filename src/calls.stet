@@ -62,4 +62,6 @@ pub fn Calls.is_aboard(self, container: Container, leg: Size) -> Bool {
   has_come and not @has_left(container.destination, leg)
 }
 
-fn Calls.has_left(self, name: Name, leg: Size) -> Bool { @find(name) is some(index) and index < leg }
+fn Calls.has_left(self, name: Name, leg: Size) -> Bool {
+  @find(name) is some(index) and index < leg
+}

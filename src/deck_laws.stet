@@ -6,7 +6,7 @@ import ./ship { Container, Cover, Ship }
 
 // It's the same box once the deck has moved. One on deck has moved as far as the deck did, and one
 // in the hold is where it was, and is still beneath the deck.
-spec fn is_moved_box(box: Container, deck: Tier, moved: Container, moved_deck: Tier) -> Bool {
+pub spec fn is_moved_box(box: Container, deck: Tier, moved: Container, moved_deck: Tier) -> Bool {
   moved == Container { ..box, position: Position { ..box.position, tier: moved.position.tier } }
     and if box.position.tier >= deck {
       moved.position.tier - moved_deck == box.position.tier - deck
@@ -15,7 +15,7 @@ spec fn is_moved_box(box: Container, deck: Tier, moved: Container, moved_deck: T
     }
 }
 
-spec fn is_moved_ship(ship: Ship, moved: Ship) -> Bool {
+pub spec fn is_moved_ship(ship: Ship, moved: Ship) -> Bool {
   moved.covers == ship.covers
     and moved.containers.size == ship.containers.size
     and every index in 0..ship.containers.size {

@@ -57,7 +57,7 @@ spec fn has_cargo_below(ship: Ship, job: Job, upper: Piece) -> Bool {
 }
 
 // The old count's rule. That the Go code follows it is tested in compare.tests.
-spec fn old_rule_bills(ship: Ship, job: Job, upper: Container) -> Bool {
+pub spec fn old_rule_bills(ship: Ship, job: Job, upper: Container) -> Bool {
   not job.moves(upper) and is_straight_above_cargo(ship, job, upper)
 }
 
@@ -79,14 +79,14 @@ pub proof fn old_restows_are_still_billed(ship: Ship, job: Job, upper: Container
   straight_above_is_lifted(ship, job, upper)
 }
 
-spec fn opens_no_hatch(ship: Ship, job: Job) -> Bool {
+pub spec fn opens_no_hatch(ship: Ship, job: Job) -> Bool {
   every container in ship.containers {
     if job.moves(container) { container.position.is_on_deck(ship.deck) }
   }
 }
 
 // On deck, no long box shares floor space with a short one.
-spec fn has_uniform_deck_stacks(ship: Ship) -> Bool {
+pub spec fn has_uniform_deck_stacks(ship: Ship) -> Bool {
   every upper in ship.containers {
     every lower in ship.containers {
       if lower.position.is_on_deck(ship.deck)
@@ -107,7 +107,7 @@ pub proof fn counts_agree_on_plain_decks(ship: Ship, job: Job, upper: Container)
 }
 
 // It's on deck, and so far as the deck goes, all that's under it has the same length.
-spec fn is_on_uniform_stack(ship: Ship, upper: Container) -> Bool {
+pub spec fn is_on_uniform_stack(ship: Ship, upper: Container) -> Bool {
   upper.position.is_on_deck(ship.deck) and every lower in ship.containers {
     if lower.position.is_on_deck(ship.deck)
         and is_over(:container(upper), :container(lower), ship.deck) {
@@ -117,7 +117,7 @@ spec fn is_on_uniform_stack(ship: Ship, upper: Container) -> Bool {
 }
 
 // No cover under it is lifted. Where there's no cover, nothing comes up from the hold.
-spec fn is_on_shut_hatch(ship: Ship, found: Lifts, upper: Container) -> Bool {
+pub spec fn is_on_shut_hatch(ship: Ship, found: Lifts, upper: Container) -> Bool {
   every column: Column {
     if upper.position.fills(column) { stays_shut(ship, found, column) }
   }
