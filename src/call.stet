@@ -45,10 +45,8 @@ pub fn Call.of_voyage(voyage: Voyage, index: Size) -> Call {
 pub spec fn is_call_of(call: Call, voyage: Voyage, index: Size) -> Bool {
   voyage.manifest.calls.ports.get(index) == call.here
     and voyage.has_on_leg(call.arriving, index)
-    and match call.sailing {
-      some(sailing) => voyage.has_on_leg(sailing, index + 1)
-      none => every box in voyage.manifest.containers { box.origin != call.here }
-    }
+    and (call.sailing is none) == voyage.manifest.containers.all(box => box.origin != call.here)
+    and if call.sailing is some(sailing) { voyage.has_on_leg(sailing, index + 1) }
 }
 
 // One lift serves both jobs, so `restows` and `covers` have those of either, once, in the plan's
