@@ -44,6 +44,7 @@ pub proof fn restows_block_cargo_or_a_load(call: Call, box: Container) {
   claim call.bill().restows.has(box)
     == (stays(call, box) and blocks_cargo_or_a_load(call, :container(box)))
 
+  // Each job's restows block that job's cargo.
   laws.restows_block_cargo(call.arriving, :unloading(call.here), box)
   if call.sailing is some(sailing) { laws.restows_block_cargo(sailing, :loading(call.here), box) }
 }
@@ -54,6 +55,7 @@ pub proof fn lifted_covers_block_cargo_or_a_load(call: Call, cover: Cover) {
 
   laws.lifted_covers_block_cargo(call.arriving, :unloading(call.here), cover)
   if call.sailing is some(sailing) {
+    // A cover that's lifted for loading blocks a load.
     laws.lifted_covers_block_cargo(sailing, :loading(call.here), cover)
   }
 }
@@ -133,7 +135,6 @@ pub proof fn moving_the_deck_changes_no_restow(call: Call, moved: Call, index: S
   if call.sailing is some(sailing)
       and moved.sailing is some(moved_sailing)
       and sailing.containers.find(call.arriving.containers[index]) is some(later) {
-    prove moved_sailing.containers[later] == moved.arriving.containers[index]
     deck_laws.moving_the_deck_changes_no_restow(sailing, moved_sailing, :loading(call.here), later)
   }
 }

@@ -180,7 +180,6 @@ proof fn stack_is_lifted_straight_up(ship: Ship, job: Job, upper: Container) {
       is_straight_above_cargo(ship, job, upper)
     }
   } by {
-    prove is_straight_above(upper, lower)
     stack_is_lifted_straight_up(ship, job, lower)
   }
 }
