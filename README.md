@@ -1,7 +1,7 @@
 # Restows
-Counts *restows*: the containers that are lifted off a ship and put back, to reach cargo beneath them.
+Counts *restows*: the containers that are lifted off a ship and put back, to reach cargo, or a place for cargo, beneath them.
 
-The terminal's older Go module, in legacy/, only looks straight up each stack. This command keeps that module's position decoder and replaces its count. It follows long boxes that rest across two short ones, and hatch covers that carry several stacks. The rule is that **a container or a cover is lifted if it leaves at this port, or if any part of it is over something that's lifted.** A container that's lifted and doesn't leave is a restow.
+The terminal's older Go module, in legacy/, only looks straight up each stack. This command keeps that module's position decoder and replaces its count. It follows long boxes that rest across two short ones, and hatch covers that carry several stacks. The rule is that **a container or a cover is lifted if it leaves at this port, or if any part of it is over something that's lifted.** A container that's lifted and doesn't leave is a restow. On a voyage, loading is billed too.
 
 ## Running it
 You need Go 1.23 or later and a C compiler. `stet build` writes tmp/main, and the folder tmp/main.foreign, which has to stay beside it.
@@ -21,15 +21,16 @@ A line of a trace names up to three containers of cargo, or all of them with `--
 | To | Run |
 |-|-|
 | List the restows to bill | `tmp/main count examples/bay.plan --port NLRTM` |
+| Total both counts for every call of a voyage | `tmp/main voyage examples/voyage.plan` |
 | Compare both counts on ten made-up ships | `tmp/main trial` |
 | Trace those ships' extra lifts too | `tmp/main trial --trace` |
 | See the counts agree, with equal lengths and hatches shut | `tmp/main trial --plain` |
 | Print a made-up ship's plan | `tmp/main make --seed 7 --bays 24 --rows 23 --tiers 9` |
 
-Each command has `--help`. The exit code is 1 for a plan that has a mistake or is empty, and 2 for a wrong option or a failure to read or write.
+Each command has `--help`. The exit code is 1 for a plan that has a mistake or is empty, or has no `calls` line for `voyage`, and 2 for a wrong option or a failure to read or write.
 
 ## Plans
-A plan is a text file, or `-` for standard input. Its lines can be in any order, and `#` begins a comment.
+A plan is a text file, or `-` for standard input. Its lines can be in any order, and `#` begins a comment. A voyage has two more kinds of line, which are given below.
 
     deck 72                  # the lowest tier on deck, if that isn't 80
     cover H1 01-03 01,03     # its name, its bay or range of bays, and its rows
@@ -41,36 +42,83 @@ A plan may have one `deck` line, whose tier is a number from 1 to 99, in digits.
 - With no `deck` line the deck begins at 80, and a box at a tier from 50 to 79 is a mistake, since no hold is that deep. With one, even `deck 80`, those tiers are accepted.
 - A `deck` line with a bad tier, or too few or too many words, is a mistake. So is a second one, even with the same tier. The first such mistake is reported ahead of any other.
 
-A plan with no box, no cover and no other mistake is refused as empty. One with only covers is an empty ship, and has no restows.
+A plan with no box, no load, no cover and no other mistake is refused as empty. One with only covers is an empty ship, and has no restows.
 
 A plan has no closing line, so one that's cut short may go unnoticed. Boxes after the cut are left out, and one that's cut inside its port, as in `box B 010184 NLR`, is taken to stay on board.
 
+## Voyages
+Without a `calls` line, every port is counted as if it were the first. With one, the plan is a voyage, and its `box` lines are the ship as it arrives at the first call. This is examples/voyage.plan:
+
+    calls NLRTM DEHAM GBFXT         # one or more ports, in order, and none twice
+    cover H 02 01,03
+    box  COFFEE 020102 NLRTM
+    box  TOYS   020182 DEHAM
+    box  SHOES  020382 GBFXT
+    load WINE   020102 DEHAM USNYC  # its id, its position, where it comes aboard, and where it leaves
+
+At each call its cargo leaves, its loads come aboard in line order, and restows and covers go back where they were. Cargo for a port that isn't a call stays on board.
+- A plan has one `calls` line at most. Both kinds of line may come anywhere.
+- A load comes aboard at a call, and can't be for that call or an earlier one. Its names and position follow a `box` line's rules, and no id is used twice.
+- A load is a mistake if it clashes with a box that's then on board, as two `box` lines can. Boxes that have left don't matter.
+- The whole plan is checked, whichever port is asked for. The mistake that's reported is the first of: `deck` lines, `calls` lines, other lines in order, and then loads that don't fit, by call and then by line.
+
+**A call lifts all that unloading takes, on the ship as it arrives, and all that would have to come off to reach its loads, on the ship as it sails.** One lift serves both, for a box or a cover. The old count likewise looks straight up from both. A box isn't billed where it's loaded, and may be billed at several later calls.
+
+`count` and `compare` bill the call that `--port` names, and list boxes in the plan's order. A port that isn't a call is a wrong option. The heading only mentions loading where there is some. A trace has its lines for leaving cargo first, and then those for loads, which begin "will be over".
+
+    $ tmp/main compare examples/voyage.plan --port DEHAM
+    DEHAM: 1 container leaving, 1 loading, 1 hatch cover to lift
+    Old count: 0
+    New count: 1
+    Extra lifts: 1
+      SHOES at 020382
+        will be over cover H, which is over WINE at 020102
+
+`voyage` has a row for each call. It then counts the boxes that are left after the last call, and lists those that are restowed more than once, in the plan's order, with their ports in calling order.
+
+    $ tmp/main voyage examples/voyage.plan
+    Port   Leaving  Loading  Covers  Old  New  Extra
+    NLRTM        1        0       1    1    2      1
+    DEHAM        1        1       1    0    1      1
+    GBFXT        1        0       0    0    0      0
+    Total        3        1       2    1    3      2
+    Still on board: 1
+    Restowed more than once: 1
+      SHOES at 020382: NLRTM, DEHAM
+
 ## How far to trust it
-**Proved of the count,** for every ship, deck and port (src/count.stet, src/laws.stet and src/deck_laws.stet):
-- It finds exactly the cargo that leaves, and the restows and covers that the rule above gives.
-- No container or cover is counted twice, and no container that leaves at this port is a restow.
+**Proved of the count,** for every ship, deck and port, and for each call of a voyage (src/count.stet, src/call.stet, src/laws.stet, src/deck_laws.stet and src/call_laws.stet). *Cargo* is what leaves, on the ship as it arrives, and what loads, on the ship as it sails.
+- It finds exactly the cargo, and the restows and covers that the rules above give.
+- No container or cover is counted twice, and no container that leaves or loads at this port is a restow.
 - Nothing that's left on board is over anything that's lifted.
-- A cover, or a container that stays, is lifted just if it *blocks* some cargo that leaves: it's over that cargo, or over something that blocks it.
+- A cover, or a container that stays, is lifted just if it *blocks* some cargo: it's over that cargo, or over something that blocks it.
 - It includes all that the old *rule* bills. It includes nothing more if all of this port's cargo is on deck, and no deck stack mixes lengths.
-- On any one deck stack of equal lengths, it bills just what the old rule does if the hatch under that stack stays shut, whatever happens elsewhere. Shut means that no cover under the stack is lifted and, where there's no cover, that nothing comes up from the hold beneath it.
+- On any one deck stack of equal lengths, it bills just what the old rule does if the hatch under that stack stays shut, whatever happens elsewhere. Shut means that no cover under the stack is lifted and, where there's no cover, that nothing comes up from the hold beneath it or loads there. On a voyage, the lengths have to be equal both as the ship arrives and as it sails.
 - It bills the same containers and lifts the same covers if the deck and all its boxes are moved up or down together, with the hold still beneath them.
 
-**Proved of the comparison** (src/compare.stet and src/trace_laws.stet):
+**Proved of the comparison** (src/compare.stet, src/trace_laws.stet and src/call_laws.stet):
 - The extra lifts are the restows that aren't in the old count's list, once each.
-- Every restow has a trace. It names all the leaving cargo that the restow blocks, once each, and nothing else.
+- Every restow has a trace. It names all the cargo that the restow blocks, once each, and nothing else.
 - Each step of a route is on board and over the next, and no way down to that cargo has fewer steps.
 
 **Proved of a ship** (src/ship.stet):
 - No two boxes share an id or a place, and no two covers share a name.
 - A box is refused just if its name is taken, it overlaps another, or it's a long box that doesn't line up with another as NOTES.md requires. A cover is refused just if its name is taken. All else is added as given, and the deck stays where it was.
 
-**Where the proofs stop.** They begin once a plan's lines have been read into a deck, boxes and covers, and end before anything is printed. They don't see into Go, so the old rule is a description of the Go count, written in Stet. The count, the search for a trace, and adding a box or a cover to a ship are proved never to panic. The other proofs cover calls that return, and none says how long anything takes.
+**Proved of a voyage** (src/calls.stet, src/manifest.stet, src/voyage.stet and src/voyage_laws.stet):
+- Each box is on board from its start until its own port, and nothing else is. It's counted as loading just where it comes aboard, and as leaving just at its own port, once. Those left after the last call are just those whose port isn't a call.
+- A box is only billed at a call where it both arrives and sails.
+- A call is refused just if it's a repeat. A load is refused as it's added just if its name is taken, it doesn't come aboard at a call, or it's for that call or an earlier one. Boxes and covers are refused as on a ship, or for a load's name.
+- The voyage is then refused just if two boxes that are on board together clash. Which load is reported is only tested.
 
-**Checked as it runs:** on every comparison, the Go code bills no container twice, and none that the new count doesn't, so the old count and the extra lifts add up to the new count. Each position from Go is checked to be in range. If either check fails, the command stops. Each plan is checked to have a box or a cover, and it's proved that reading one can't skip that check.
+**Where the proofs stop.** They begin once a plan's lines have been read into a deck, calls, boxes, loads and covers, and end before anything is printed. They don't see into Go, so the old rule is a description of the Go count, written in Stet. The count, the search for a trace, adding a box, a load or a cover, checking that loads fit, and stowing the ship for a call are proved never to panic. The other proofs cover calls that return, and none says how long anything takes.
+
+**Checked as it runs:** on every comparison, the Go code bills no container twice, and none that the new count doesn't, so the old count and the extra lifts add up to the new count. Each position from Go is checked to be in range. If either check fails, the command stops. Each plan is checked to have a box, a load or a cover, and it's proved that reading one can't skip that check.
 
 **Only tested:**
 - The Go code gets the right containers, follows the old rule and decodes positions correctly.
-- Plans are read and written correctly, with their names in capitals, and a refusal gives the right line and reason. That includes finding the `deck` line, and asking for one.
+- Plans are read and written correctly, with their names in capitals, and a refusal gives the right line and reason. That includes finding the `deck` and `calls` lines, asking for them, and the order of mistakes.
+- `--port` picks the right call, and boxes are listed in the plan's order. `voyage` adds up the calls and finds the repeated restows as a slow model does (src/voyage_model.tests).
 - Moving the deck changes nothing in the old count, the traces or the rest of the output, apart from the positions.
 - A made-up ship could be stowed: each stack has one cover, and each box stands on the floor, on a box of its own length or, if it's long, on two short ones. With `--plain`, the counts agree.
 - The options, the exit codes and all that's printed, including that each extra lift is printed with its own trace.
