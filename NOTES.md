@@ -1,7 +1,7 @@
 # Notes
 
 ## Open questions
-None.
+- Should a kept box be billed at its own port when it's in the way of other cargo or a load? The ticket for `keep` says that it's left in its place, with no lift of it to bill. But then what's beneath it couldn't be reached, which breaks rule 3. So in just that case it's a restow, in both counts (rule 5), and it's still listed as kept.
 
 ## Rules that must always hold
 1. A container is billed once, however many others it blocks.
@@ -12,7 +12,8 @@ None.
 6. Whatever the old count billed, the new one bills too, so the extra lifts are the whole difference.
 7. Rules 1 to 6 hold wherever the deck begins. Moving the `deck` line and every deck box up or down by the same number of tiers, with the hold still beneath them, changes nothing but the positions that are printed.
 8. Rules 1 to 7 hold at each call of a voyage, with its loads as cargo to be reached.
-9. No box is lost or made up. Each is on board from its start until its own port, leaves there once, and is billed only at calls where it both arrives and sails.
+9. No box is lost or made up. Each is on board from its start until its own port, and leaves there once, unless it's kept. It's billed only at calls where it both arrives and sails.
+10. A kept box never leaves, and nothing is lifted only to unload it. Keeping it doesn't change where any other box leaves.
 
 ## Other rules
 - Ids, cover names and ports have letters, digits, `-` and `_`. They're compared and printed in capitals.
@@ -22,6 +23,8 @@ None.
 - A plan is refused at its first mistake, and nothing is counted. Mistakes include a name that's used twice, even by a box and a cover or by a box that has left and a load, and two boxes in one place at one time.
 - A stray line break anywhere in a `calls` line is a mistake of that line, and so comes ahead of the other lines'. One in a `deck` line that's otherwise good waits its turn among them.
 - A `load` line's names, position and ports are checked in line order. Only whether it fits waits until the end, and then the load's line is reported, even if the box in its way comes later in the plan.
+- A kept box still takes up its place, so a load that was planned for that place doesn't fit. A kept load still can't be for the call where it comes aboard, or an earlier one.
+- A plan with only `keep` lines is refused for its first one, and not as empty.
 - A `calls` line alone doesn't keep a plan from being empty. A plan that has a mistake or is empty is refused as such, ahead of a `--port` that isn't a call or a missing `calls` line.
 - A plan is refused if two long boxes that are on board together in one row overlap by half, as in bays 02 and 04, unless one is on deck and the other in the hold. They couldn't be stacked, and they would break rule 5.
 - A gap in a stack, an odd tier and a short box on a long one are all accepted. A box is in the way of all that's below it, even across a gap.
@@ -33,5 +36,5 @@ None.
 - An even bay in a cover's range stands for both of its odd bays. A row that it lists twice counts once.
 - A port with no cargo on board isn't a mistake. It has 0 containers leaving, and no restows unless something loads there.
 - A load needs nothing beneath it, and may go under boxes that are on board or that load at the same call. A cover over it is lifted, even on an empty ship.
-- A trace names each container of blocked cargo once, by a shortest route. A route to a load may go through other loads, but not through cargo that has left. In `trial`, `--all` implies `--trace`.
+- A trace names each container of blocked cargo once, by a shortest route. A route to a load may go through other loads, but not through cargo that has left. Any route may go through a kept box that's in the way. In `trial`, `--all` implies `--trace`.
 - `trial` refuses to start if its seeds would count past 4294967295, the last that `make` takes.
