@@ -15,7 +15,7 @@ spec fn is_same_ship(arriving: Ship, sailing: Ship, here: Str) -> Bool {
   sailing.deck == arriving.deck
     and sailing.covers == arriving.covers
     and (every box in arriving.containers {
-      sailing.containers.has(box) == (box.destination != here)
+      sailing.containers.has(box) == (box.destination != here or box.is_kept)
     })
     and every box in sailing.containers { arriving.containers.has(box) == (box.origin != here) }
 }

@@ -10,13 +10,13 @@ import ./tracing { Route, is_trace }
 
 pub proof fn a_call_moves_just_its_own_cargo(call: Call, box: Container) {
   claim call.bill().unloading.cargo.has(box)
-    == (call.arriving.containers.has(box) and box.destination == call.here)
+    == (call.arriving.containers.has(box) and box.destination == call.here and not box.is_kept)
   claim call.bill().loading.cargo.has(box)
     == (call.sailing is some(sailing) and sailing.containers.has(box) and box.origin == call.here)
 }
 
 spec fn stays(call: Call, box: Container) -> Bool {
-  call.arriving.containers.has(box) and box.destination != call.here
+  call.arriving.containers.has(box) and (box.destination != call.here or box.is_kept)
 }
 
 spec fn is_handled(bill: Bill, piece: Piece) -> Bool {

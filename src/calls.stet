@@ -59,7 +59,7 @@ pub fn Calls.check_route(self, container: Container) {
 // leg i, and sails from there on leg i + 1.
 pub fn Calls.is_aboard(self, container: Container, leg: Size) -> Bool {
   has_come = if container.origin is some(origin) { @has_left(origin, leg) } else { true }
-  has_come and not @has_left(container.destination, leg)
+  has_come and (container.is_kept or not @has_left(container.destination, leg))
 }
 
 fn Calls.has_left(self, name: Name, leg: Size) -> Bool {

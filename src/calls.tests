@@ -41,3 +41,9 @@ test "a box is on board from its start until its own port" {
   expect legs_aboard(box("B", "FAR")) == [2, 3]
   expect legs_aboard(box("C", "FAR")) == [3]
 }
+
+test "a kept box is on board from its start until the end" {
+  destination: Name = each("B", "C", "FAR")
+  expect legs_aboard(Container { ..box(none, destination), is_kept: true }) == [0, 1, 2, 3]
+  expect legs_aboard(Container { ..box("A", destination), is_kept: true }) == [1, 2, 3]
+}

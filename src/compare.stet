@@ -45,7 +45,10 @@ fn side_by_side(old_ids: [Text], take bill: Bill) -> Comparison {
 }
 
 pub fn old_restows(call: Call) -> List<Text> {
-  var containers = call.arriving.containers.map(box => old_container(box, box.destination))
+  // A kept box is passed with no destination, so that it's cargo for no port.
+  var containers = call.arriving.containers.map(box => {
+    old_container(box, if box.is_kept { "" } else { box.destination })
+  })
 
   // The Go code only knows of unloading, so a load is passed as cargo that leaves from its place.
   if call.sailing is some(sailing) {

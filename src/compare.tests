@@ -17,6 +17,30 @@ test "the extra lifts are those that the old count missed" {
   expect comparison.extra.map(container => container.id) == ["LONG"]
 }
 
+// One stack on deck, from the bottom up. It's all for HERE, and the boxes that are named are kept.
+fn stack_keeping(kept: [Text]) -> Call {
+  var ship = Ship(80)
+  for (id, tier) in [("LOW", 82), ("MIDDLE", 84), ("TOP", 86)] {
+    position = Position { bay: 1, row: 1, tier }
+    ship.add_container(Container { id, position, destination: "HERE", is_kept: kept.has(id) })
+  }
+
+  Call(ship, "HERE")
+}
+
+test "neither count clears a way to a kept box" {
+  compared = both_counts(stack_keeping(["LOW", "MIDDLE", "TOP"]))
+  expect compared.bill.unloading.cargo.is_empty()
+  expect compared.bill.restows.is_empty() and compared.old_count == 0
+}
+
+test "both counts bill a kept box just if it's in the way of cargo that does leave" {
+  compared = both_counts(stack_keeping(["LOW", "TOP"]))
+  expect compared.bill.unloading.cargo.map(container => container.id) == ["MIDDLE"]
+  expect compared.bill.restows.map(container => container.id) == ["TOP"]
+  expect compared.old_count == 1
+}
+
 test "an impossible answer from Go isn't reported as a count" {
   sim.allow_panics(1)
   OldModule.restows.answer_next(["SHORT", each("SHORT", "X", "STRANGER")])

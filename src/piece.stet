@@ -28,7 +28,7 @@ pub type Job = unloading(Text) | loading(Text)
 // Whether the container is this job's cargo.
 pub fn Job.moves(self, container: Container) -> Bool {
   match self {
-    :unloading(here) => container.destination == here
+    :unloading(here) => container.leaves_at(here)
     :loading(here) => container.origin is some(origin) and origin == here
   }
 }

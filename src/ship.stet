@@ -12,7 +12,15 @@ fn is_name(text: Str) -> Bool {
 pub fn read_name(text: Str) -> Name? { Name.of(text.upper_ascii()) }
 
 // A load has an origin, which is the port where it comes aboard. Any other box starts on board.
-pub data Container { id: Name, position: Position, destination: Name, origin: Name? = none }
+pub data Container {
+  id: Name,
+  position: Position,
+  destination: Name,
+  origin: Name? = none,
+  is_kept: Bool = false,  // Its port won't take it, so it never leaves.
+}
+
+pub fn Container.leaves_at(self, here: Str) -> Bool { @destination == here and not @is_kept }
 
 pub Container is Shown {
   fn text(self) -> Text { "{@id} at {@position}" }

@@ -37,6 +37,14 @@ test "a load has to fit with the boxes that stay, and not with those that have l
   }
 }
 
+test "a load doesn't fit in the place of a kept box" {
+  kept = Container { ..box("KEPT", 2, 82, none, "A"), is_kept: true }
+  expect voyage_with([kept, box("LOAD", 1, 82, each<Name?>("A", "B"), "C")]) fails Misfit {
+    load: "LOAD",
+    ..,
+  }
+}
+
 test "the load that's refused is the first by call, and then in the plan's order" {
   expect voyage_with([
     box("LATER", 1, 82, "B", "FAR"),

@@ -17,7 +17,7 @@ pub proof fn a_box_is_on_board_from_its_start_until_its_port(
   claim ship.containers.has(box)
     == (voyage.manifest.containers.has(box)
       and (box.origin is none or any name in behind { box.origin == name })
-      and not behind.has(box.destination))
+      and (box.is_kept or not behind.has(box.destination)))
 }
 
 pub proof fn a_box_is_moved_just_at_its_own_ports(
@@ -29,7 +29,7 @@ pub proof fn a_box_is_moved_just_at_its_own_ports(
   require is_call_of(call, voyage, index)
 
   claim call.bill().unloading.cargo.has(box)
-    == (voyage.manifest.containers.has(box) and box.destination == call.here)
+    == (voyage.manifest.containers.has(box) and box.destination == call.here and not box.is_kept)
   claim call.bill().loading.cargo.has(box)
     == (voyage.manifest.containers.has(box) and box.origin == call.here)
 }
@@ -48,10 +48,10 @@ pub proof fn no_box_leaves_twice(
   claim not (call.bill().unloading.cargo.has(box) and later.bill().unloading.cargo.has(box))
 }
 
-pub proof fn only_boxes_for_no_call_are_left_on_board(voyage: Voyage, box: Container) {
+pub proof fn only_boxes_kept_or_for_no_call_are_left_on_board(voyage: Voyage, box: Container) {
   claim voyage.containers_on(voyage.manifest.calls.ports.size).has(box)
     == (voyage.manifest.containers.has(box)
-      and not voyage.manifest.calls.ports.has(box.destination))
+      and (box.is_kept or not voyage.manifest.calls.ports.has(box.destination)))
 }
 
 pub proof fn a_restow_both_arrives_and_sails(
@@ -63,7 +63,7 @@ pub proof fn a_restow_both_arrives_and_sails(
   require is_call_of(call, voyage, index), call.bill().restows.has(box)
 
   claim voyage.containers_on(index).has(box) and voyage.containers_on(index + 1).has(box)
-  claim box.origin != call.here and box.destination != call.here
+  claim box.origin != call.here and (box.destination != call.here or box.is_kept)
 }
 
 spec fn is_moved_voyage(voyage: Voyage, moved: Voyage) -> Bool {
