@@ -1,5 +1,5 @@
 // A stowage plan as text. It has a line for each cover and each container, and may have one for the
-// deck and one for a voyage's calls.
+// deck, one for a voyage's calls, and any number that keep a box on board.
 import unicode
 import ./calls { Calls, RouteMistake }
 import ./manifest { Manifest }
@@ -19,6 +19,9 @@ pub data Empty {}
 
 type Mistake { reason: Text }
 
+// The first `keep` line for each id, in the plan's order.
+type KeepLines = Map<Text, Int>
+
 pub fn format(on_board: Ship) -> Text {
   var text = ""
   if on_board.deck != usual_deck or on_board.containers.any(needs_deck_line) {
@@ -33,6 +36,7 @@ pub fn format(on_board: Ship) -> Text {
 
   for container in on_board.containers {
     text.add("box {container.id} {container.position} {container.destination}\n")
+    if container.is_kept { text.add("keep {container.id}\n") }
   }
 
   text
@@ -52,10 +56,11 @@ pub fn parse(plan: Str) -> Plan {
   var deck: Tier? = none, calls: Calls? = none
   read_each(lines, (_, line) => read_deck(edit deck, line))
   read_each(lines, (_, line) => read_calls(edit calls, line))
+  keeps = find_keeps(lines)
 
   parsed = match take calls {
-    some(given) => Plan.voyage(read_voyage(lines, deck, given))
-    none => Plan.ship(read_ship(lines, deck))
+    some(given) => Plan.voyage(read_voyage(lines, deck, keeps, given))
+    none => Plan.ship(read_ship(lines, deck, keeps))
   }
 
   // This is what comes from a pipe whose writer failed. A ship with no cargo still has covers.
@@ -71,9 +76,9 @@ fn Plan.is_empty(self) -> Bool {
   }
 }
 
-fn read_ship(lines: [Str], deck: Tier?) -> Ship {
+fn read_ship(lines: [Str], deck: Tier?, keeps: KeepLines) -> Ship {
   var on_board = Ship(deck else usual_deck)
-  read_each(lines, (_, line) => match take parse_piece(line, is_deck_given: deck is not none) {
+  read_each(lines, (_, line) => match take parse_piece(line, deck, keeps) {
     some(:container(container)) => {
       if container.origin is some(origin) { fail RouteMistake.not_a_call(origin) }
       on_board.add_container(container)
@@ -82,12 +87,13 @@ fn read_ship(lines: [Str], deck: Tier?) -> Ship {
     none => {}
   })
 
+  check_keeps(keeps, on_board.containers)
   on_board
 }
 
-fn read_voyage(lines: [Str], deck: Tier?, take calls: Calls) -> Voyage {
+fn read_voyage(lines: [Str], deck: Tier?, keeps: KeepLines, take calls: Calls) -> Voyage {
   var manifest = Manifest(deck else usual_deck, calls), load_lines = Map<Text, Int>()
-  read_each(lines, (number, line) => match take parse_piece(line, is_deck_given: deck is not none) {
+  read_each(lines, (number, line) => match take parse_piece(line, deck, keeps) {
     some(:container(container)) => {
       if container.origin is not none { load_lines[container.id] = number }
       manifest.add_container(container)
@@ -96,6 +102,7 @@ fn read_voyage(lines: [Str], deck: Tier?, take calls: Calls) -> Voyage {
     none => {}
   })
 
+  check_keeps(keeps, manifest.containers)
   Voyage(manifest) catch misfit {
     number = load_lines.get(misfit.load) else panic("each load has a line")
     fail BadLine { number, reason: "{misfit.conflict}" }
@@ -150,13 +157,41 @@ fn read_calls(edit calls: Calls?, line: Str) {
   calls = given
 }
 
+// This passes over a bad `keep` line, which parse_piece reports in its turn.
+fn find_keeps(lines: [Str]) -> KeepLines {
+  var keeps = KeepLines()
+  for index, line in lines {
+    (content, _comment) = line.cut('#')
+    if content.words().first() != "keep" { continue }
+
+    if content.words().list() is [_, word] and ship.read_name(word) is some(id) {
+      if not keeps.has(id) { keeps[id] = index + 1 }
+    }
+  }
+
+  keeps
+}
+
+fn check_keeps(keeps: KeepLines, containers: [Container]) {
+  found = Set.of(containers.filter(box => box.is_kept).map(box => box.id))
+  for id, number in keeps {
+    if not found.has(id) {
+      fail BadLine { number, reason: "{id} isn't a box or a load, so it can't be kept" }
+    }
+  }
+}
+
 // Returns none for a line that's blank, or that has been read already.
-fn parse_piece(line: Str, is_deck_given: Bool) -> Piece? {
+fn parse_piece(line: Str, deck: Tier?, keeps: KeepLines) -> Piece? {
   check_line_breaks(line)
 
   (content, _comment) = line.cut('#')
   box = match content.words().list() {
     [] | ["deck", _] | ["calls", ..] => return none
+    ["keep", id] => {
+      _ = parse_name(id)
+      return none
+    }
     ["cover", name, bays, rows] => return :cover(parse_cover(name, bays, rows))
     ["box", id, code, destination] => parse_box(id, code, destination)
     ["load", id, code, origin, destination] => Container {
@@ -165,18 +200,18 @@ fn parse_piece(line: Str, is_deck_given: Bool) -> Piece? {
     }
     else => fail Mistake {
       reason: "expected 'box ID POSITION PORT' or 'cover NAME BAYS ROWS' or 'deck TIER' "
-        + "or 'calls PORT...' or 'load ID POSITION FROM TO'",
+        + "or 'calls PORT...' or 'load ID POSITION FROM TO' or 'keep ID'",
     }
   }
 
-  if not is_deck_given and needs_deck_line(box) {
+  if deck is none and needs_deck_line(box) {
     fail Mistake {
       reason: "tier {box.position.tier} is too high for a hold, so add a 'deck TIER' line "
         + "to say where the deck begins",
     }
   }
 
-  :container(box)
+  :container(Container { ..box, is_kept: keeps.has(box.id) })
 }
 
 // It's beneath the usual deck, but no hold is that deep.

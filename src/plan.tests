@@ -19,7 +19,7 @@ expect parse("# nothing was written\n\ndeck 72\n") fails Empty {}
 expect parse_ship("cover H 06 1").covers
   == [Cover { name: "H", first_bay: 6, last_bay: 6, rows: [1] }]
 
-const unknown_line: Str = "expected 'box ID POSITION PORT' or 'cover NAME BAYS ROWS' or 'deck TIER' or 'calls PORT...' or 'load ID POSITION FROM TO'"
+const unknown_line: Str = "expected 'box ID POSITION PORT' or 'cover NAME BAYS ROWS' or 'deck TIER' or 'calls PORT...' or 'load ID POSITION FROM TO' or 'keep ID'"
 
 test "a mistake is reported with its line" {
   (line, reason) = each(
@@ -47,6 +47,12 @@ test "a mistake is reported with its line" {
     ("calls X,Y", "'X,Y' may only have letters, digits, - and _"),
     ("calls X\rbox B 010184 ON", "lines have to end with LF or CR LF"),
     ("load B 010184 X ON", "X isn't in a 'calls' line, so nothing can load there"),
+    ("keep", unknown_line),
+    ("keep A ON", unknown_line),
+    ("keep A.", "'A.' may only have letters, digits, - and _"),
+    ("keep\rA", "lines have to end with LF or CR LF"),
+    ("keep A # Bay 1\rkeep B", "lines have to end with LF or CR LF"),
+    ("keep on", "ON isn't a box or a load, so it can't be kept"),
   )
   _ = parse("box A 010182 ON\n\n{line}") catch e {
     expect e is BadLine(bad) and bad == BadLine { number: 3, reason }
@@ -242,4 +248,42 @@ test "mistakes come in the order of deck, calls, other lines, and loads that don
   }
 
   expect false
+}
+
+test "keep lines may come anywhere, in capitals or not, and more than once" {
+  lines = "\u{feff}keep a\r\nbox A 010182 X\nbox keep 010184 keep # keep keep\nbox C 010186 X\n"
+    + "\tkeep  c# refused\nkeep A"
+  expect parse_ship(lines).containers.map(box => box.is_kept) == [true, false, true]
+
+  :voyage(voyage) =
+    parse("{lines}\nkeep d\nload D 010188 X Y\ncalls X Y") else panic("it has a calls line")
+  expect voyage.manifest.containers.map(box => box.is_kept) == [true, false, true, true]
+}
+
+test "a bad keep line is reported in its turn" {
+  (calls, wrong) = (each("", "calls X"), each("keep", "keep A B", "keep A."))
+  expect parse("junk\n{wrong}\n{calls}") fails BadLine { number: 1, .. }
+  expect parse("{wrong}\njunk\n{calls}") fails BadLine { number: 1, .. }
+  expect parse("{wrong}\n{each("deck 0", "calls")}\n{calls}") fails BadLine { number: 2, .. }
+}
+
+test "the first keep line that names no box is reported after the other lines' mistakes" {
+  plan = "{each("", "calls X")}\nkeep A\nkeep Z\nkeep H\nkeep z\ncover H 02 01\nbox A 010182 X"
+  expect parse(plan) fails BadLine { number: 3, .. }
+  expect parse(plan.replace("Z", "A")) fails BadLine { number: 4, .. }
+  expect parse("{plan}\n{each("junk", "keep", "box B 010182 X")}") fails BadLine { number: 8, .. }
+}
+
+test "it's reported ahead of a load that doesn't fit, and of an empty plan" {
+  plan = "calls X Y\nbox A 010182 X\nload B 010182 X Y\nkeep A"
+  expect parse(plan) fails BadLine { number: 3, reason: "B at 010182 overlaps A at 010182" }
+  expect parse("{plan}\nkeep C") fails BadLine { number: 5, .. }
+  expect parse("{each("", "calls X")}\nkeep A") fails BadLine { number: 2, .. }
+}
+
+expect parse("calls X Y\nkeep A\nload A 010182 Y {each("X", "Y")}") fails BadLine { number: 3, .. }
+
+test "a kept box reads back as it was written" {
+  written = parse_ship("keep B\nbox A 010182 X\nbox B 010184 X")
+  expect parse_ship(format(written)).containers == written.containers
 }
