@@ -49,6 +49,11 @@ pub spec fn is_call_of(call: Call, voyage: Voyage, index: Size) -> Bool {
     and if call.sailing is some(sailing) { voyage.has_on_leg(sailing, index + 1) }
 }
 
+// The boxes for this port that stay on board, in the plan's order.
+pub fn Call.kept(self) -> List<Container> {
+  @arriving.containers.filter(container => container.is_kept and container.destination == @here)
+}
+
 // One lift serves both jobs, so `restows` and `covers` have those of either, once, in the plan's
 // order.
 pub data Bill { unloading: Lifts, loading: Lifts, restows: List<Container>, covers: List<Cover> }

@@ -118,11 +118,12 @@ fn run(command: Command) {
   match command {
     :count(options) => {
       call = options.read_call()
-      io.write_stdout(report.restows(call.bill(), call.here))
+      io.write_stdout(report.restows(call.bill(), call.here) + report.kept(call.kept()))
     }
     :compare(options, detail) => {
       call = options.read_call()
-      io.write_stdout(report.comparison(compare.both_counts(call), call.here, detail.names_all))
+      traced = report.comparison(compare.both_counts(call), call.here, detail.names_all)
+      io.write_stdout(traced + report.kept(call.kept()))
     }
     :voyage(options) => run_voyage(options)
     :make(yard) => io.write_stdout(plan.format(made_up.make_ship(yard.design(), yard.seed)))

@@ -3,6 +3,7 @@ import unicode
 import ./call { Bill, Call }
 import ./compare { Comparison }
 import ./repeats { Repeat }
+import ./ship { Container }
 import ./tracing { Route, Tracer }
 
 // A cover can be over dozens of containers, which would be repeated for each box on it.
@@ -52,6 +53,14 @@ fn describe(route: Route, names_all: Bool) -> Text {
   named = route.cargo.first_items(if names_all { route.cargo.size } else { cargo_per_line })
   text.add(named.map(container => "{container}").join(", "))
   if named.size < route.cargo.size { text.add(" and {route.cargo.size - named.size} more") }
+  text
+}
+
+pub fn kept(containers: [Container]) -> Text {
+  if containers.is_empty() { return "" }
+
+  var text = "Kept on board: {containers.size.with_commas()}\n"
+  for container in containers { text.add("  {container}\n") }
   text
 }
 
