@@ -11,7 +11,8 @@ test "a call lifts just what stays and is over a load, leaving cargo or another 
   for index in 0..3 {
     call = Call.of_voyage(voyage, index)
     bill = call.bill()
-    leaving = call.arriving.containers.filter(box => box.destination == call.here)
+    leaving =
+      call.arriving.containers.filter(box => box.destination == call.here and not box.is_kept)
     loads = voyage.manifest.containers.filter(box => box.origin == call.here)
     expect bill.unloading.cargo == leaving and bill.loading.cargo == loads
 

@@ -165,9 +165,11 @@ test "at a call, Go bills just what stays straight above leaving cargo or a load
   voyage = small_voyage(trips, covers, deck)
   for index in 0..3 {
     call = Call.of_voyage(voyage, index)
+    leaving =
+      call.arriving.containers.filter(box => box.destination == call.here and not box.is_kept)
     straight_above = call.arriving.containers.filter(
-      upper => upper.destination != call.here and voyage.manifest.containers.any(lower => {
-        (lower.destination == call.here or lower.origin == call.here)
+      upper => not leaving.has(upper) and voyage.manifest.containers.any(lower => {
+        (leaving.has(lower) or lower.origin == call.here)
           and lower.position.bay == upper.position.bay
           and lower.position.row == upper.position.row
           and lower.position.tier < upper.position.tier

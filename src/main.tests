@@ -607,6 +607,12 @@ fn model_bill(made: ModelCall) -> Text {
   "{made.here}: {made.leaving.with_noun("container")} leaving,{loading} "
     + "{made.covers.with_noun("hatch cover")} to lift\nRestows: {made.restows.size}\n"
     + made.restows.map(box => "  {box}\n").join("")
+    + model_kept(made.kept)
+}
+
+fn model_kept(kept: [Container]) -> Text {
+  if kept.is_empty() { return "" }
+  "Kept on board: {kept.size}\n" + kept.map(box => "  {box}\n").join("")
 }
 
 fn model_row(label: Str, made: [ModelCall]) -> Text {
@@ -868,5 +874,31 @@ test "a keep line that names no box is refused, unless another line is wrong" wi
     answer = run_command("count - --port NLRTM", input: bad_line)
     expect answer.exit_code == 1 and answer.stdout == ""
     expect answer.stderr.starts_with("restows: line 3: expected ")
+  })
+}
+
+test "keeping a box is like giving it a made-up port, apart from the list" (
+  trips: [SmallTrip; 24],
+  covers: List<SmallCover>,
+  deck: SmallDeck,
+  is_voyage: Bool,
+) with scenarios {
+  var model = model_of(trips, covers, deck)
+  if not is_voyage { model.boxes.retain(box => box.origin is none) }
+  model.leave_misfits_ashore()
+  rerouted = Model {
+    ..model,
+    boxes: model.boxes.map(box => {
+      if box.is_kept { Container { ..box, destination: "NOWHERE", is_kept: false } } else { box }
+    }),
+  }
+
+  calls = if is_voyage { "calls" } else { "# calls" }
+  command = "compare - --port Q --all"
+  kept = model.boxes.filter(box => box.is_kept and box.destination == "Q")
+  with_tool(() => {
+    stdout = run_command(command, input: rerouted.plan().replace("calls", calls)).stdout
+    expect run_command(command, input: model.plan().replace("calls", calls))
+      == CommandResult { stdout: stdout + model_kept(kept) }
   })
 }

@@ -12,7 +12,13 @@ const destinations: List<Name> = ["P", "Q", "R", "FAR"]
 type SmallLeg = Int where 0 <= it <= 3
 
 // The box is on board from the lower of its legs to the higher. One from leg 0 isn't a load.
-pub data SmallTrip { bay: SmallBay, row: SmallRow, level: SmallLevel, legs: (SmallLeg, SmallLeg) }
+pub data SmallTrip {
+  bay: SmallBay,
+  row: SmallRow,
+  level: SmallLevel,
+  legs: (SmallLeg, SmallLeg),
+  coins: (Bool, Bool),  // It's kept if both are true, so most boxes still leave.
+}
 
 pub fn SmallTrip.container(self, index: Size, deck: SmallDeck) -> Container {
   first_leg = min(@legs.0, @legs.1)
@@ -21,6 +27,7 @@ pub fn SmallTrip.container(self, index: Size, deck: SmallDeck) -> Container {
     position: Position { bay: @bay, row: @row, tier: deck + @level },
     destination: destinations[max(@legs.0, @legs.1)],
     origin: if first_leg == 0 { none } else { small_calls[first_leg - 1] },
+    is_kept: @coins.0 and @coins.1,
   }
 }
 

@@ -12,6 +12,7 @@ pub data ModelCall {
   covers: Size,
   old_count: Size,
   restows: List<Container>,
+  kept: List<Container>,
   sailing: Size,
 }
 
@@ -22,8 +23,8 @@ pub fn Model.sail(self) -> List<ModelCall> {
   @load(edit on_board, @boxes.filter(box => box.origin is none))
   for here in @calls {
     arriving = on_board
-    leaving = arriving.filter(box => box.destination == here)
-    staying = arriving.filter(box => box.destination != here)
+    leaving = arriving.filter(box => box.destination == here and not box.is_kept)
+    staying = arriving.filter(box => not leaving.has(box))
     loads = @boxes.filter(box => box.origin == here)
     on_board = copy staying
     @load(edit on_board, loads)
@@ -38,6 +39,7 @@ pub fn Model.sail(self) -> List<ModelCall> {
         box => (leaving + loads).any(cargo => is_straight_above(box, cargo))
       ),
       restows: @boxes.filter(box => staying.has(box) and lifted.has(box.id)),
+      kept: @boxes.filter(box => staying.has(box) and box.destination == here),
       sailing: on_board.size,
     })
   }
@@ -111,6 +113,10 @@ pub fn Model.plan(self) -> Text {
   for cover in @covers {
     rows = cover.rows.map(row => "{row}").join(",")
     text.add("cover {cover.name} {cover.first_bay}-{cover.last_bay} {rows}\n")
+  }
+
+  for box in reverse @boxes {
+    if box.is_kept { text.add("keep {box.id}\n") }
   }
 
   text + "calls {@calls.join(" ")}\ndeck {@deck}\n"
