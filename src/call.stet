@@ -51,6 +51,11 @@ pub spec fn is_call_of(call: Call, voyage: Voyage, index: Size) -> Bool {
 
 // The boxes for this port that stay on board, in the plan's order.
 pub fn Call.kept(self) -> List<Container> {
+  claim has_distinct_ids(result)
+  claim every box: Container {
+    result.has(box) == (@arriving.containers.has(box) and box.destination == @here and box.is_kept)
+  }
+
   @arriving.containers.filter(container => container.is_kept and container.destination == @here)
 }
 

@@ -2,7 +2,7 @@
 import ./call { Bill, Call }
 import ./count { is_over }
 import ./deck_laws { is_moved_ship }
-import ./laws { blocks_cargo, is_on_shut_hatch, is_on_uniform_stack, old_rule_bills }
+import ./laws { blocks, blocks_cargo, is_on_shut_hatch, is_on_uniform_stack, old_rule_bills }
 import ./piece { Piece }
 import ./ship { Container, Cover }
 import ./trace_laws
@@ -58,6 +58,35 @@ pub proof fn lifted_covers_block_cargo_or_a_load(call: Call, cover: Cover) {
     // A cover that's lifted for loading blocks a load.
     laws.lifted_covers_block_cargo(sailing, :loading(call.here), cover)
   }
+}
+
+// Whatever is lifted blocks a load, or a box for this port that isn't kept.
+pub proof fn nothing_is_lifted_only_for_a_kept_box(call: Call, upper: Piece) {
+  require match upper {
+    :container(box) => call.bill().restows.has(box)
+    :cover(cover) => call.bill().covers.has(cover)
+  }
+
+  claim (any box in call.arriving.containers {
+    box.destination == call.here and not box.is_kept and blocks(call.arriving, upper, box)
+  })
+    or (call.sailing is some(sailing)
+      and any box in sailing.containers { box.origin == call.here and blocks(sailing, upper, box) })
+
+  match upper {
+    :container(box) => restows_block_cargo_or_a_load(call, box)
+    :cover(cover) => lifted_covers_block_cargo_or_a_load(call, cover)
+  }
+}
+
+pub proof fn no_trace_of_unloading_ends_at_a_kept_box(
+  call: Call,
+  restow: Container,
+  to_cargo: [Route],
+) {
+  require is_trace(to_cargo, restow, call.bill().unloading)
+
+  claim every route in to_cargo { route.cargo.all(box => not box.is_kept) }
 }
 
 // That the Go code is asked so, and answers so, is tested in compare.tests.

@@ -54,6 +54,25 @@ pub proof fn only_boxes_kept_or_for_no_call_are_left_on_board(voyage: Voyage, bo
       and (box.is_kept or not voyage.manifest.calls.ports.has(box.destination)))
 }
 
+pub proof fn a_kept_box_never_leaves(voyage: Voyage, index: Size, call: Call, box: Container) {
+  require is_call_of(call, voyage, index), box.is_kept
+
+  claim not call.bill().unloading.cargo.has(box)
+  claim if call.arriving.containers.has(box) { voyage.containers_on(index + 1).has(box) }
+}
+
+pub proof fn a_kept_box_is_listed_just_at_its_own_port(
+  voyage: Voyage,
+  index: Size,
+  call: Call,
+  box: Container,
+) {
+  require is_call_of(call, voyage, index)
+
+  claim call.kept().has(box)
+    == (voyage.manifest.containers.has(box) and box.destination == call.here and box.is_kept)
+}
+
 pub proof fn a_restow_both_arrives_and_sails(
   voyage: Voyage,
   index: Size,
