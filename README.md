@@ -30,7 +30,7 @@ A line of a trace names up to three containers of cargo, or all of them with `--
 Each command has `--help`. The exit code is 1 for a plan that has a mistake or is empty, or has no `calls` line for `voyage`, and 2 for a wrong option or a failure to read or write.
 
 ## Plans
-A plan is a text file, or `-` for standard input. Its lines can be in any order, and `#` begins a comment. A voyage has two more kinds of line, which are given below.
+A plan is a text file, or `-` for standard input. Its lines can be in any order, and `#` begins a comment. There are three more kinds of line, for voyages and kept boxes, which are given below.
 
     deck 72                  # the lowest tier on deck, if that isn't 80
     cover H1 01-03 01,03     # its name, its bay or range of bays, and its rows
@@ -60,7 +60,7 @@ At each call its cargo leaves, its loads come aboard in line order, and restows 
 - A plan has one `calls` line at most. Both kinds of line may come anywhere.
 - A load comes aboard at a call, and can't be for that call or an earlier one. Its names and position follow a `box` line's rules, and no id is used twice.
 - A load is a mistake if it clashes with a box that's then on board, as two `box` lines can. Boxes that have left don't matter.
-- The whole plan is checked, whichever port is asked for. The mistake that's reported is the first of: `deck` lines, `calls` lines, other lines in order, and then loads that don't fit, by call and then by line.
+- The whole plan is checked, whichever port is asked for. The mistake that's reported is the first of: `deck` lines, `calls` lines, other lines in order, `keep` lines that name no box or load, and then loads that don't fit, by call and then by line.
 
 **A call lifts all that unloading takes, on the ship as it arrives, and all that would have to come off to reach its loads, on the ship as it sails.** One lift serves both, for a box or a cover. The old count likewise looks straight up from both. A box isn't billed where it's loaded, and may be billed at several later calls.
 
@@ -86,6 +86,26 @@ At each call its cargo leaves, its loads come aboard in line order, and restows 
     Restowed more than once: 1
       SHOES at 020382: NLRTM, DEHAM
 
+## Keeping a box on board
+When a port won't take a box, any plan, with or without a `calls` line, can say so. It may have any number of these lines, anywhere:
+
+    keep COFFEE  # the id of a `box` or `load` line, in capitals or not
+
+Nothing changes for that box until its own port. There it's left in its place: it isn't counted as leaving, neither count clears a way to it, and no trace ends at it. It then sails on like cargo for a port that isn't a call, and `voyage` counts it as still on board.
+- There's no lift of it to bill, **unless it's in the way of cargo that does leave, or of a load.** Then it's a restow, even at its own port, like any box that stays.
+- It still takes up its place, so a load that clashes with it is a mistake.
+- Keeping a box twice is the same as keeping it once. On a voyage, keeping one whose port isn't a call changes nothing.
+- A `keep` line with a bad name, or too few or too many words, is a mistake in its turn among the other lines. One whose id belongs to no box or load is a mistake too. The first of those is reported after the other lines' mistakes, and before loads that don't fit.
+
+Only where a box for the port asked is kept, `count` and `compare` end with a list of those boxes, in the plan's order.
+
+    $ echo 'keep COFFEE' | cat examples/bay.plan - | tmp/main count - --port NLRTM
+    NLRTM: 2 containers leaving, 0 hatch covers to lift
+    Restows: 1
+      CHAIRS at 020284
+    Kept on board: 1
+      COFFEE at 020102
+
 ## How far to trust it
 **Proved of the count,** for every ship, deck and port, and for each call of a voyage (src/count.stet, src/call.stet, src/laws.stet, src/deck_laws.stet and src/call_laws.stet). *Cargo* is what leaves, on the ship as it arrives, and what loads, on the ship as it sails.
 - It finds exactly the cargo, and the restows and covers that the rules above give.
@@ -106,18 +126,23 @@ At each call its cargo leaves, its loads come aboard in line order, and restows 
 - A box is refused just if its name is taken, it overlaps another, or it's a long box that doesn't line up with another as NOTES.md requires. A cover is refused just if its name is taken. All else is added as given, and the deck stays where it was.
 
 **Proved of a voyage** (src/calls.stet, src/manifest.stet, src/voyage.stet and src/voyage_laws.stet):
-- Each box is on board from its start until its own port, and nothing else is. It's counted as loading just where it comes aboard, and as leaving just at its own port, once. Those left after the last call are just those whose port isn't a call.
+- Each box is on board from its start until its own port, or to the end if it's kept, and nothing else is. It's counted as loading just where it comes aboard and, unless it's kept, as leaving just at its own port, once. Those left after the last call are just those that are kept, or whose port isn't a call.
 - A box is only billed at a call where it both arrives and sails.
 - A call is refused just if it's a repeat. A load is refused as it's added just if its name is taken, it doesn't come aboard at a call, or it's for that call or an earlier one. Boxes and covers are refused as on a ship, or for a load's name.
 - The voyage is then refused just if two boxes that are on board together clash. Which load is reported is only tested.
 
-**Where the proofs stop.** They begin once a plan's lines have been read into a deck, calls, boxes, loads and covers, and end before anything is printed. They don't see into Go, so the old rule is a description of the Go count, written in Stet. The count, the search for a trace, adding a box, a load or a cover, checking that loads fit, and stowing the ship for a call are proved never to panic. The other proofs cover calls that return, and none says how long anything takes.
+**Proved of kept boxes,** with or without a voyage (src/call.stet, src/call_laws.stet and src/voyage_laws.stet):
+- A kept box never leaves, and no trace to leaving cargo ends at one.
+- Each restow, and each cover that's lifted, blocks a load or a box for this port that isn't kept.
+- A port's list has just its own kept boxes, once each.
+
+**Where the proofs stop.** They begin once a plan's lines have been read into a deck, calls, boxes, loads and covers, with the kept boxes marked, and end before anything is printed. They don't see into Go, so the old rule is a description of the Go count, written in Stet. The count, the search for a trace, adding a box, a load or a cover, checking that loads fit, and stowing the ship for a call are proved never to panic. The other proofs cover calls that return, and none says how long anything takes.
 
 **Checked as it runs:** on every comparison, the Go code bills no container twice, and none that the new count doesn't, so the old count and the extra lifts add up to the new count. Each position from Go is checked to be in range. If either check fails, the command stops. Each plan is checked to have a box, a load or a cover, and it's proved that reading one can't skip that check.
 
 **Only tested:**
-- The Go code gets the right containers, follows the old rule and decodes positions correctly.
-- Plans are read and written correctly, with their names in capitals, and a refusal gives the right line and reason. That includes finding the `deck` and `calls` lines, asking for them, and the order of mistakes.
+- The Go code gets the right containers, takes no kept box for leaving cargo, follows the old rule and decodes positions correctly.
+- Plans are read and written correctly, with their names in capitals, and a refusal gives the right line and reason. That includes finding the `deck` and `calls` lines, asking for them, marking the boxes that `keep` lines name, and the order of mistakes.
 - `--port` picks the right call, and boxes are listed in the plan's order. `voyage` adds up the calls and finds the repeated restows as a slow model does (src/voyage_model.tests).
 - Moving the deck changes nothing in the old count, the traces or the rest of the output, apart from the positions.
 - A made-up ship could be stowed: each stack has one cover, and each box stands on the floor, on a box of its own length or, if it's long, on two short ones. With `--plain`, the counts agree.
