@@ -107,38 +107,43 @@ Only where a box for the port asked is kept, `count` and `compare` end with a li
       COFFEE at 020102
 
 ## How far to trust it
-**Proved of the count,** for every ship, deck and port, and for each call of a voyage (src/count.stet, src/call.stet, src/laws.stet, src/deck_laws.stet and src/call_laws.stet). *Cargo* is what leaves, on the ship as it arrives, and what loads, on the ship as it sails.
+**Proved of the new count,** for every ship, deck and port, and for each call of a voyage (src/count.stet, src/call.stet, src/laws.stet, src/deck_laws.stet and src/call_laws.stet). *Cargo* is what leaves, on the ship as it arrives, and what loads, on the ship as it sails.
 - It finds exactly the cargo, and the restows and covers that the rules above give.
 - No container or cover is counted twice, and no container that leaves or loads at this port is a restow.
 - Nothing that's left on board is over anything that's lifted.
-- A cover, or a container that stays, is lifted just if it *blocks* some cargo: it's over that cargo, or over something that blocks it.
-- It includes all that the old *rule* bills. It includes nothing more if all of this port's cargo is on deck, and no deck stack mixes lengths.
-- On any one deck stack of equal lengths, it bills just what the old rule does if the hatch under that stack stays shut, whatever happens elsewhere. Shut means that no cover under the stack is lifted and, where there's no cover, that nothing comes up from the hold beneath it or loads there. On a voyage, the lengths have to be equal both as the ship arrives and as it sails.
+- A cover, or a container that stays, is lifted exactly when it *blocks* some cargo: it's over that cargo, or over something that blocks it.
+- It bills all that the *old rule* does, which is each box that stays and is straight above cargo. It bills nothing more if all of this port's cargo is on deck, and no deck stack mixes lengths.
+- It agrees with the old rule on any deck stack of equal lengths whose own hatch stays shut, whatever happens elsewhere. A hatch is shut if no cover under the stack is lifted. Where there's no cover, it's shut if nothing goes into or out of the hold beneath the stack. On a voyage, the lengths have to be equal both as the ship arrives and as it sails.
 - It bills the same containers and lifts the same covers if the deck and all its boxes are moved up or down together, with the hold still beneath them.
 
 **Proved of the comparison** (src/compare.stet, src/trace_laws.stet and src/call_laws.stet):
 - The extra lifts are the restows that aren't in the old count's list, once each.
-- Every restow has a trace. It names all the cargo that the restow blocks, once each, and nothing else.
+- Every restow has a trace, though only those of the extra lifts are printed. It names all the cargo that the restow blocks, once each, and nothing else. It takes `--all` to print every name.
 - Each step of a route is on board and over the next, and no way down to that cargo has fewer steps.
 
 **Proved of a ship** (src/ship.stet):
 - No two boxes share an id or a place, and no two covers share a name.
-- A box is refused just if its name is taken, it overlaps another, or it's a long box that doesn't line up with another as NOTES.md requires. A cover is refused just if its name is taken. All else is added as given, and the deck stays where it was.
+- Once its line has been read, a box is refused exactly when its name is taken or it *clashes* with another. Two boxes clash if they share a place. So do two long ones in the same row that overlap by half, at any tiers, unless one is on deck and the other in the hold.
+- Once its line has been read, a cover is refused exactly when its name is taken.
+- All else is added as given, and the deck stays where it was.
 
 **Proved of a voyage** (src/calls.stet, src/manifest.stet, src/voyage.stet and src/voyage_laws.stet):
-- Each box is on board from its start until its own port, or to the end if it's kept, and nothing else is. It's counted as loading just where it comes aboard and, unless it's kept, as leaving just at its own port, once. Those left after the last call are just those that are kept, or whose port isn't a call.
+- No box is lost or made up. Each is on board from its start until its own port, or to the end if it's kept or its port isn't a call.
+- A box is counted as loading where it comes aboard, and as leaving at its own port unless it's kept. It's counted as neither anywhere else.
 - A box is only billed at a call where it both arrives and sails.
-- A call is refused just if it's a repeat. A load is refused as it's added just if its name is taken, it doesn't come aboard at a call, or it's for that call or an earlier one. Boxes and covers are refused as on a ship, or for a load's name.
-- The voyage is then refused just if two boxes that are on board together clash. Which load is reported is only tested.
+- Once its line has been read, a call is refused exactly when it's a repeat, and a load exactly when its name is taken, it doesn't come aboard at a call, or it's for that call or an earlier one. Boxes and covers are refused as on a ship, or when a load has their name.
+- After that, a voyage is refused exactly when two boxes that are on board together clash. Which load is reported is only tested.
 
 **Proved of kept boxes,** with or without a voyage (src/call.stet, src/call_laws.stet and src/voyage_laws.stet):
-- A kept box never leaves, and no trace to leaving cargo ends at one.
-- Each restow, and each cover that's lifted, blocks a load or a box for this port that isn't kept.
-- A port's list has just its own kept boxes, once each.
+- A kept box never leaves, and no trace names it as leaving cargo.
+- The new count lifts nothing only to unload a kept box. Each restow and each lifted cover blocks a box that does leave, or a load. A kept box that blocks one of those is itself a restow, even at its own port.
+- A port's "Kept on board" list has all the kept boxes for that port, once each, and no others.
 
-**Where the proofs stop.** They begin once a plan's lines have been read into a deck, calls, boxes, loads and covers, with the kept boxes marked, and end before anything is printed. They don't see into Go, so the old rule is a description of the Go count, written in Stet. The count, the search for a trace, adding a box, a load or a cover, checking that loads fit, and stowing the ship for a call are proved never to panic. The other proofs cover calls that return, and none says how long anything takes.
+**Where the proofs stop.** They begin once a plan's lines have been read into a deck, calls, boxes, loads and covers, with the kept boxes marked, and end before anything is printed. They don't see into Go, so nothing is proved of the old count itself, only of the old rule that describes it.
 
-**Checked as it runs:** on every comparison, the Go code bills no container twice, and none that the new count doesn't, so the old count and the extra lifts add up to the new count. Each position from Go is checked to be in range. If either check fails, the command stops. Each plan is checked to have a box, a load or a cover, and it's proved that reading one can't skip that check.
+These steps are proved never to panic: adding a box, a load or a cover, checking that loads fit, working out what's on board at a call, the new count, and the search for a trace. The other proofs say that an answer is right if one is given. None says how long anything takes.
+
+**Checked as it runs:** in `compare`, `voyage` and `trial`, the Go code bills no container twice, and none that the new count doesn't, so the old count and the extra lifts add up to the new count. Each position from Go is checked to be in range. If either check fails, the command stops. Each plan is checked to have a box, a load or a cover, and it's proved that reading one can't skip that check.
 
 **Only tested:**
 - The Go code gets the right containers, takes no kept box for leaving cargo, follows the old rule and decodes positions correctly.
