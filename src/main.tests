@@ -902,3 +902,46 @@ test "keeping a box is like giving it a made-up port, apart from the list" (
       == CommandResult { stdout: stdout + model_kept(kept) }
   })
 }
+
+test "a row that's left out of a cover is warned of" with scenarios {
+  input = """
+    cover H 02 01
+    box COFFEE 020102 NLRTM
+    box TEA 020302 DEHAM
+    box SHOES 020382 DEHAM
+    """
+  with_tool(() => {
+    expect run_command("count - --port NLRTM", input: input) == CommandResult {
+      stdout: "NLRTM: 1 container leaving, 1 hatch cover to lift\nRestows: 0\n",
+      stderr: "restows: warning: hold boxes with no cover: 1, first TEA at 020302\n",
+    }
+  })
+}
+
+test "the warning counts loads and half-covered boxes, and no box on deck" with scenarios {
+  input = """
+    deck 72
+    calls NLRTM DEHAM
+    cover H 01 01
+    cover FORE 05 03
+    cover AFT 07 03
+    box TOYS 090172 DEHAM
+    box SALT 060302 DEHAM
+    load WINE 020102 DEHAM USNYC
+    box TEA 010102 NLRTM
+    box RICE 090170 NLRTM
+    """
+  expected = """
+    NLRTM: 2 containers leaving, 1 hatch cover to lift
+    Old count: 1
+    New count: 1
+    Extra lifts: 0
+
+    """
+  with_tool(() => {
+    expect run_command("compare - --port NLRTM", input: input) == CommandResult {
+      stdout: expected,
+      stderr: "restows: warning: hold boxes with no cover: 2, first WINE at 020102\n",
+    }
+  })
+}
