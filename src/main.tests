@@ -945,3 +945,40 @@ test "the warning counts loads and half-covered boxes, and no box on deck" with 
     }
   })
 }
+
+// With so few boxes, many of these ships are wholly covered.
+test "a bill comes with the warning just when a hold box lacks a cover" (
+  trips: [SmallTrip; 4],
+  covers: List<SmallCover>,
+  deck: SmallDeck,
+  is_voyage: Bool,
+) with scenarios {
+  var model = model_of(trips, covers, deck)
+  if not is_voyage { model.boxes.retain(box => box.origin is none) }
+  model.leave_misfits_ashore()
+  input = model.plan().replace("calls", if is_voyage { "calls" } else { "# calls" })
+  with_tool(() => {
+    for command in ["count - --port P", "compare - --port R", "voyage -"] {
+      answer = run_command(command, input: input)
+      if answer.exit_code == 0 {
+        expect answer.stderr == model.warning()
+      } else {
+        expect not is_voyage and not answer.stderr.contains("warning")
+      }
+    }
+  })
+}
+
+test "losing a cover line never changes a made-up ship's bill with no warning" (seed: u32, pick: u8)
+    with scenarios {
+  with_tool(() => {
+    made = run_command("make --seed {seed} --bays 2 --tiers {each(1, 4)}").stdout
+    covers = made.lines().filter(line => line.starts_with("cover "))
+    due = run_command("count - --port NLRTM", input: "calls NLRTM\n{made}")
+    expect due.exit_code == 0 and due.stderr == ""
+
+    rest = made.replace(covers[pick % covers.size], "")
+    billed = run_command("count - --port NLRTM", input: "calls NLRTM\n{rest}")
+    expect billed == due or billed.stderr.starts_with("restows: warning: ")
+  })
+}

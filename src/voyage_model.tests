@@ -100,6 +100,20 @@ fn Model.names_lifted(self, on_board: [Container], cargo: [Container]) -> List<T
   }
 }
 
+// What comes with each of this plan's bills, on standard error.
+pub fn Model.warning(self) -> Text {
+  uncovered = @boxes.filter(box => {
+    Position { bay, row, tier } = box.position
+    halves = [1, 3, 5, 7].filter(odd => (odd - bay).abs() <= 1)
+    tier < @deck and not halves.all(half => {
+      @covers.any(cover => cover.rows.has(row) and cover.first_bay - 1 <= half <= cover.last_bay + 1)
+    })
+  })
+
+  first = uncovered.first() else return ""
+  "restows: warning: hold boxes with no cover: {uncovered.size}, first {first}\n"
+}
+
 // The boxes come first, so a box's line follows from its index.
 pub fn Model.plan(self) -> Text {
   var text = ""
