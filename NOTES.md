@@ -14,6 +14,7 @@
 8. Rules 1 to 7 hold at each call of a voyage, with its loads as cargo to be reached.
 9. No box is lost or made up. Each is on board from its start until its own port, and leaves there once, unless it's kept. It's billed only at calls where it both arrives and sails.
 10. A kept box never leaves, and nothing is lifted only to unload it. Keeping it doesn't change where any other box leaves.
+11. A bill comes with the warning exactly when a hold box lacks a cover.
 
 ## Other rules
 - Ids, cover names and ports have letters, digits, `-` and `_`. They're compared and printed in capitals.
@@ -30,7 +31,8 @@
 - A gap in a stack, an odd tier and a short box on a long one are all accepted. A box is in the way of all that's below it, even across a gap.
 - Lifting a cover is reported beside the count, and isn't billed.
 - The old count looks up through a cover. Its stack is everything with one bay number and one row, in the hold and on deck.
-- A hold with no cover is accepted, and its stacks carry straight on above the deck. Its hatch is open when something comes up from it, so a long box at 020182 is an extra lift over uncovered cargo at 010102.
+- The warning is printed after the bill, and not if the bill couldn't be written.
+- A hold with no cover is accepted with that warning, and its stacks carry straight on above the deck. Its hatch is open when something comes up from it, so a long box at 020182 is an extra lift over uncovered cargo at 010102.
 - Covers have no limit on their size or number, though `compare` takes seconds for one cover over 10,000 boxes, or for 200 that each span the ship.
 - A stack may be on, or under, several covers. Lifting any of them clears the deck stack, and reaching the hold stack lifts them all.
 - An even bay in a cover's range stands for both of its odd bays. A row that it lists twice counts once.

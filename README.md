@@ -44,6 +44,12 @@ A plan may have one `deck` line, whose tier is a number from 1 to 99, in digits.
 
 A plan with no box, no load, no cover and no other mistake is refused as empty. One with only covers is an empty ship, and has no restows.
 
+Some holds really are open, but a cover or a row that's only forgotten lowers the bill. So if any part of a box in the hold is under no cover, a `count`, `compare` or `voyage` that succeeds also prints one line on standard error, and still exits with 0:
+
+    restows: warning: hold boxes with no cover: 1, first TEA at 020302
+
+It counts the whole plan's boxes and loads, whichever port is asked for, and names the first in the plan's order. Deck boxes aren't checked, since outer rows often stand beside the covers.
+
 A plan has no closing line, so one that's cut short may go unnoticed. Boxes after the cut are left out, and one that's cut inside its port, as in `box B 010184 NLR`, is taken to stay on board.
 
 ## Voyages

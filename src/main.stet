@@ -57,9 +57,9 @@ type PortName = Text where ship.read_name(it) is not none, "may only have letter
 
 fn CallOptions.port_name(self) -> Name { ship.read_name(@here) else panic("a PortName is a name") }
 
-fn CallOptions.read_call(self) -> Call {
+fn CallOptions.call_in(self, take parsed: Plan) -> Call {
   here = @port_name()
-  match take read_plan(@plan) {
+  match take parsed {
     :ship(on_board) => Call(on_board, here)
     :voyage(voyage) => {
       index = voyage.manifest.calls.find(here)
@@ -72,6 +72,14 @@ fn CallOptions.read_call(self) -> Call {
 fn read_plan(file: cli.FileOrDash) -> Plan {
   // A stray byte does no harm in a comment, and anywhere else its line is refused.
   plan.parse(io.reader_or_stdin(file.path()).read_all().utf8_lossy())
+}
+
+// Each command that bills a plan does it through this, so that none can leave out the warning.
+fn print_bill<E>(file: cli.FileOrDash, bill_for: fn(take Plan) -> Text fails E) {
+  parsed = read_plan(file)
+  warning = report.warning(parsed.uncovered())
+  io.write_stdout(bill_for(parsed))
+  if warning is some(line) { io.print_error("restows: {line}") }
 }
 
 fn Shipyard.design(self) -> Design {
@@ -98,8 +106,8 @@ fn run_trial(trial: Trial, yard: Shipyard, detail: Detail) {
   io.write_stdout(report.trial(tallies))
 }
 
-fn run_voyage(options: VoyageOptions) {
-  :voyage(voyage) = read_plan(options.plan) else fail NoCalls {}
+fn bill_voyage(parsed: Plan) -> Text {
+  :voyage(voyage) = parsed else fail NoCalls {}
   last_leg = voyage.manifest.calls.ports.size
 
   var tallies = List<report.Tally>(), log = RestowLog()
@@ -111,21 +119,21 @@ fn run_voyage(options: VoyageOptions) {
   }
 
   still_on_board = voyage.containers_on(last_leg).size
-  io.write_stdout(report.voyage(tallies, still_on_board, log.repeats(voyage.manifest.containers)))
+  report.voyage(tallies, still_on_board, log.repeats(voyage.manifest.containers))
 }
 
 fn run(command: Command) {
   match command {
-    :count(options) => {
-      call = options.read_call()
-      io.write_stdout(report.restows(call.bill(), call.here) + report.kept(call.kept()))
-    }
-    :compare(options, detail) => {
-      call = options.read_call()
+    :count(options) => print_bill(options.plan, parsed => {
+      call = options.call_in(parsed)
+      report.restows(call.bill(), call.here) + report.kept(call.kept())
+    })
+    :compare(options, detail) => print_bill(options.plan, parsed => {
+      call = options.call_in(parsed)
       traced = report.comparison(compare.both_counts(call), call.here, detail.names_all)
-      io.write_stdout(traced + report.kept(call.kept()))
-    }
-    :voyage(options) => run_voyage(options)
+      traced + report.kept(call.kept())
+    })
+    :voyage(options) => print_bill(options.plan, parsed => bill_voyage(parsed))
     :make(yard) => io.write_stdout(plan.format(made_up.make_ship(yard.design(), yard.seed)))
     :trial(trial, yard, detail) => run_trial(trial, yard, detail)
   }

@@ -126,7 +126,10 @@ test "a trace has a line for each route, which names every step" with scenarios 
 
     """
   with_tool(() => {
-    expect run_command("compare - --port X", input: input) == CommandResult { stdout: expected }
+    expect run_command("compare - --port X", input: input) == CommandResult {
+      stdout: expected,
+      stderr: "restows: warning: hold boxes with no cover: 2, first DEEP at 010102\n",
+    }
   })
 }
 
@@ -311,10 +314,16 @@ fn Numbering.right_answer(self, drawn: Ship, command: Str) -> CommandResult {
   usual = run_command(command, input: usual_numbering.lines(drawn).join("\n"))
   expect usual.exit_code == 0
 
-  var stdout = usual.stdout
-  usual_boxes = usual_numbering.boxes(drawn)
-  for index, box in @boxes(drawn) { stdout = stdout.replace("{usual_boxes[index]}", "{box}") }
-  CommandResult { stdout }
+  with_positions(usual, usual_numbering.boxes(drawn), @boxes(drawn))
+}
+
+fn with_positions(take answer: CommandResult, from: [Container], to: [Container]) -> CommandResult {
+  for index, box in from {
+    answer.stdout = answer.stdout.replace("{box}", "{to[index]}")
+    answer.stderr = answer.stderr.replace("{box}", "{to[index]}")
+  }
+
+  answer
 }
 
 const commands: List<Text> = ["count - --port HERE", "compare - --port HERE --all"]
@@ -648,7 +657,7 @@ test "a voyage is billed as the slow model bills it" (
   with_tool(() => {
     for call in made {
       expect run_command("count - --port {call.here}", input: input)
-        == CommandResult { stdout: model_bill(call) }
+        == CommandResult { stdout: model_bill(call), stderr: model.warning() }
     }
 
     printed = run_command("voyage -", input: input).stdout
@@ -693,9 +702,10 @@ test "wherever a voyage's deck begins, only the printed positions change" (
 
   with_tool(() => {
     for command in ["compare - --port Q --all", "voyage -"] {
-      var stdout = run_command(command, input: low.plan()).stdout
-      for index, box in low.boxes { stdout = stdout.replace("{box}", "{high.boxes[index]}") }
-      expect run_command(command, input: high.plan()) == CommandResult { stdout }
+      answer = run_command(command, input: low.plan())
+      expect answer.exit_code == 0 and answer.stderr == low.warning()
+      expect run_command(command, input: high.plan())
+        == with_positions(answer, low.boxes, high.boxes)
     }
   })
 }
@@ -899,7 +909,7 @@ test "keeping a box is like giving it a made-up port, apart from the list" (
   with_tool(() => {
     stdout = run_command(command, input: rerouted.plan().replace("calls", calls)).stdout
     expect run_command(command, input: model.plan().replace("calls", calls))
-      == CommandResult { stdout: stdout + model_kept(kept) }
+      == CommandResult { stdout: stdout + model_kept(kept), stderr: model.warning() }
   })
 }
 

@@ -4,6 +4,7 @@ import unicode
 import ./calls { Calls, RouteMistake }
 import ./manifest { Manifest }
 import ./old_module { OldModule }
+import ./open_holds
 import ./piece { Piece }
 import ./position { Bay, Row, Tier, usual_deck }
 import ./ship { Container, Cover, Name, Ship }
@@ -73,6 +74,17 @@ fn Plan.is_empty(self) -> Bool {
     :ship(on_board) => on_board.containers.is_empty() and on_board.covers.is_empty()
     :voyage(voyage) =>
       voyage.manifest.containers.is_empty() and voyage.manifest.ship.covers.is_empty()
+  }
+}
+
+// The boxes and loads that lack a cover, in the plan's order.
+pub fn Plan.uncovered(self) -> List<Container> {
+  match self {
+    :ship(on_board) => open_holds.uncovered(on_board.containers, on_board.covers, on_board.deck)
+    :voyage(voyage) => {
+      manifest = voyage.manifest
+      open_holds.uncovered(manifest.containers, manifest.ship.covers, manifest.ship.deck)
+    }
   }
 }
 

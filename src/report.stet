@@ -64,6 +64,11 @@ pub fn kept(containers: [Container]) -> Text {
   text
 }
 
+pub fn warning(uncovered: [Container]) -> Text? {
+  first = try uncovered.first()
+  "warning: hold boxes with no cover: {uncovered.size.with_commas()}, first {first}"
+}
+
 // A line of a table, for one ship of a trial or one call of a voyage.
 pub data Tally {
   label: Text,

@@ -106,7 +106,9 @@ pub fn Model.warning(self) -> Text {
     Position { bay, row, tier } = box.position
     halves = [1, 3, 5, 7].filter(odd => (odd - bay).abs() <= 1)
     tier < @deck and not halves.all(half => {
-      @covers.any(cover => cover.rows.has(row) and cover.first_bay - 1 <= half <= cover.last_bay + 1)
+      @covers.any(
+        cover => cover.rows.has(row) and cover.first_bay - 1 <= half <= cover.last_bay + 1
+      )
     })
   })
 
