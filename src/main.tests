@@ -992,3 +992,35 @@ test "losing a cover line never changes a made-up ship's bill with no warning" (
     expect billed == due or billed.stderr.starts_with("restows: warning: ")
   })
 }
+
+test "a mistyped port is a wrong option, and isn't billed 0" with scenarios {
+  command = "{each("count", "compare")} - --port NLRMT"
+  with_tool(() => {
+    expect run_command(command, input: "box A 020182 NLRTM\nbox B 020184 DEHAM\n")
+      == refused_port("NLRMT")
+  })
+}
+
+fn refused_port(here: Str) -> CommandResult {
+  CommandResult {
+    exit_code: 2,
+    stderr: "restows: no box is for --port {here}, so add a 'calls PORT...' line "
+      + "if it's really meant (see --help)\n",
+  }
+}
+
+test "a kept box counts as a box for its port" with scenarios {
+  input = "box HELD 020182 NLRTM\nbox B 020184 DEHAM\nkeep HELD\n"
+  expected = """
+    NLRTM: 0 containers leaving, 0 hatch covers to lift
+    Old count: 0
+    New count: 0
+    Extra lifts: 0
+    Kept on board: 1
+      HELD at 020182
+
+    """
+  with_tool(() => {
+    expect run_command("compare - --port nlrtm", input: input) == CommandResult { stdout: expected }
+  })
+}
