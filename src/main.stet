@@ -58,6 +58,9 @@ type PortName = Text where ship.read_name(it) is not none, "may only have letter
 fn CallOptions.port_name(self) -> Name { ship.read_name(@here) else panic("a PortName is a name") }
 
 fn CallOptions.call_in(self, take parsed: Plan) -> Call {
+  claim succeeds == can_be_meant(@port_name(), parsed)
+  claim if succeeds { result.here == @port_name() }
+
   here = @port_name()
   match take parsed {
     :ship(on_board) => Call(on_board, here)
@@ -66,6 +69,15 @@ fn CallOptions.call_in(self, take parsed: Plan) -> Call {
         else fail cli.invalid("restows", "--port {here} isn't in the plan's 'calls' line")
       Call.of_voyage(voyage, index)
     }
+  }
+}
+
+// A port that the plan gives no reason to call at is likely to be mistyped.
+spec fn can_be_meant(here: Name, parsed: Plan) -> Bool {
+  match parsed {
+    :ship(on_board) => on_board.containers.size == 0
+      or any box in on_board.containers { box.destination == here }
+    :voyage(voyage) => voyage.manifest.calls.ports.has(here)
   }
 }
 
