@@ -26,7 +26,7 @@
 - A `load` line's names, position and ports are checked in line order. Only whether it fits waits until the end, and then the load's line is reported, even if the box in its way comes later in the plan.
 - A kept box still takes up its place, so a load that was planned for that place doesn't fit. A kept load still can't be for the call where it comes aboard, or an earlier one.
 - A plan with only `keep` lines is refused for its first one, and not as empty.
-- A `calls` line alone doesn't keep a plan from being empty. A plan that has a mistake or is empty is refused as such, ahead of a `--port` that isn't a call or a missing `calls` line.
+- A `calls` line alone doesn't keep a plan from being empty. A plan that has a mistake or is empty is refused as such, ahead of a `--port` that isn't a call or has no box, or a missing `calls` line.
 - A plan is refused if two long boxes that are on board together in one row overlap by half, as in bays 02 and 04, unless one is on deck and the other in the hold. They couldn't be stacked, and they would break rule 5.
 - A gap in a stack, an odd tier and a short box on a long one are all accepted. A box is in the way of all that's below it, even across a gap.
 - Lifting a cover is reported beside the count, and isn't billed.
@@ -36,7 +36,7 @@
 - Covers have no limit on their size or number, though `compare` takes seconds for one cover over 10,000 boxes, or for 200 that each span the ship.
 - A stack may be on, or under, several covers. Lifting any of them clears the deck stack, and reaching the hold stack lifts them all.
 - An even bay in a cover's range stands for both of its odd bays. A row that it lists twice counts once.
-- A port with no cargo on board isn't a mistake. It has 0 containers leaving, and no restows unless something loads there.
+- A call with no cargo on board isn't a mistake. It has 0 containers leaving, and no restows unless something loads there.
 - A load needs nothing beneath it, and may go under boxes that are on board or that load at the same call. A cover over it is lifted, even on an empty ship.
 - A trace names each container of blocked cargo once, by a shortest route. A route to a load may go through other loads, but not through cargo that has left. Any route may go through a kept box that's in the way. In `trial`, `--all` implies `--trace`.
 - `trial` refuses to start if its seeds would count past 4294967295, the last that `make` takes.

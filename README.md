@@ -50,6 +50,8 @@ Some holds really are open, but a cover or a row that's only forgotten lowers th
 
 It counts the whole plan's boxes and loads, whichever port is asked for, and names the first in the plan's order. Deck boxes aren't checked, since outer rows often stand beside the covers.
 
+If a plan has no `calls` line, and has boxes, but none for the port asked, `count` and `compare` refuse that port as a wrong option. A kept box counts as a box for its port, and the plan's own mistakes come first. If the port is really meant, add a `calls` line.
+
 A plan has no closing line, so one that's cut short may go unnoticed. Boxes after the cut are left out, and one that's cut inside its port, as in `box B 010184 NLR`, is taken to stay on board.
 
 ## Voyages

@@ -63,7 +63,17 @@ fn CallOptions.call_in(self, take parsed: Plan) -> Call {
 
   here = @port_name()
   match take parsed {
-    :ship(on_board) => Call(on_board, here)
+    :ship(on_board) => {
+      boxes = on_board.containers
+      if not boxes.is_empty() and boxes.all(box => box.destination != here) {
+        fail cli.invalid(
+          "restows",
+          "no box is for --port {here}, so add a 'calls PORT...' line if it's really meant",
+        )
+      }
+
+      Call(on_board, here)
+    }
     :voyage(voyage) => {
       index = voyage.manifest.calls.find(here)
         else fail cli.invalid("restows", "--port {here} isn't in the plan's 'calls' line")

@@ -67,8 +67,8 @@ test "a bad plan exits with 1, and a missing one or a bad option with 2" with sc
 test "a byte that isn't UTF-8 is only allowed in a comment" with scenarios {
   with_tool(() => {
     write_file("comment", "box A 010182 X # ".bytes + [0xe9])
-    expect run_command("count comment --port Y")
-      == CommandResult { stdout: "Y: 0 containers leaving, 0 hatch covers to lift\nRestows: 0\n" }
+    expect run_command("count comment --port X")
+      == CommandResult { stdout: "X: 1 container leaving, 0 hatch covers to lift\nRestows: 0\n" }
 
     write_file("port", "box A 010182 X".bytes + [0xe9])
     expect run_command("count port --port X") == CommandResult {
@@ -311,6 +311,8 @@ fn Numbering.lines(self, drawn: Ship) -> List<Text> {
 
 // What a command prints for the ship as it's usually numbered, with this numbering's positions.
 fn Numbering.right_answer(self, drawn: Ship, command: Str) -> CommandResult {
+  if drawn.containers.all(box => box.destination == "ON") { return refused_port("HERE") }
+
   usual = run_command(command, input: usual_numbering.lines(drawn).join("\n"))
   expect usual.exit_code == 0
 
@@ -907,9 +909,16 @@ test "keeping a box is like giving it a made-up port, apart from the list" (
   command = "compare - --port Q --all"
   kept = model.boxes.filter(box => box.is_kept and box.destination == "Q")
   with_tool(() => {
-    stdout = run_command(command, input: rerouted.plan().replace("calls", calls)).stdout
-    expect run_command(command, input: model.plan().replace("calls", calls))
-      == CommandResult { stdout: stdout + model_kept(kept), stderr: model.warning() }
+    answer = run_command(command, input: model.plan().replace("calls", calls))
+    if not is_voyage and model.boxes.size > 0 and model.boxes.all(box => box.destination != "Q") {
+      expect answer == refused_port("Q")
+      return
+    }
+
+    // Rerouting may leave no box for Q, so a plan that's no voyage gets Q as its only call.
+    rerouted_plan = Model { ..rerouted, calls: if is_voyage { small_calls } else { ["Q"] } }.plan()
+    stdout = run_command(command, input: rerouted_plan).stdout
+    expect answer == CommandResult { stdout: stdout + model_kept(kept), stderr: model.warning() }
   })
 }
 
@@ -1007,6 +1016,19 @@ fn refused_port(here: Str) -> CommandResult {
     stderr: "restows: no box is for --port {here}, so add a 'calls PORT...' line "
       + "if it's really meant (see --help)\n",
   }
+}
+
+test "a port with no box is billed if it's a call, and a plan's own mistakes come first"
+    with scenarios {
+  (command, input) = ("count - --port NLRMT", "box A 020182 NLRTM\n")
+  with_tool(() => {
+    expect run_command(command, input: input + "calls NLRMT") == CommandResult {
+      stdout: "NLRMT: 0 containers leaving, 0 hatch covers to lift\nRestows: 0\n",
+    }
+
+    answer = run_command(command, input: input + each("junk", "keep B", "box B 020182 DEHAM"))
+    expect answer.exit_code == 1 and answer.stderr.starts_with("restows: line 2: ")
+  })
 }
 
 test "a kept box counts as a box for its port" with scenarios {
