@@ -105,9 +105,9 @@ Nothing changes for that box until its own port. There it's left in its place: i
 - Keeping a box twice is the same as keeping it once. On a voyage, keeping one whose port isn't a call changes nothing.
 - A `keep` line with a bad name, or too few or too many words, is a mistake in its turn among the other lines. One whose id belongs to no box or load is a mistake too. The first of those is reported after the other lines' mistakes, and before loads that don't fit.
 
-Only where a box for the port asked is kept, `count` and `compare` end with a list of those boxes, in the plan's order.
+Only where a box for the port asked is kept, `count` and `compare` end with a list of those boxes, in the plan's order. This example begins its `keep` line with a line break, in case the plan doesn't end with one.
 
-    $ echo 'keep COFFEE' | cat examples/bay.plan - | tmp/main count - --port NLRTM
+    $ printf '\nkeep COFFEE\n' | cat examples/bay.plan - | tmp/main count - --port NLRTM
     NLRTM: 2 containers leaving, 0 hatch covers to lift
     Restows: 1
       CHAIRS at 020284
