@@ -1046,3 +1046,24 @@ test "a kept box counts as a box for its port" with scenarios {
     expect run_command("compare - --port nlrtm", input: input) == CommandResult { stdout: expected }
   })
 }
+
+test "a load that doesn't fit is told which line keeps the box in its way" with scenarios {
+  input = "calls A B\nbox HELD 020182 B\nload W 020182 B C\nkeep HELD\n"
+  with_tool(() => {
+    expect run_command("count - --port {each("A", "B")}", input: input) == CommandResult {
+      exit_code: 1,
+      stderr: "restows: line 3: W at 020182 overlaps HELD at 020182 (line 4 keeps HELD on board)\n",
+    }
+  })
+}
+
+test "so is a long load that doesn't line up, by the box's first keep line" with scenarios {
+  input = "calls A B C\nkeep held\nbox HELD 020182 A\nload W 040184 B C\nkeep HELD\n"
+  with_tool(() => {
+    expect run_command("voyage -", input: input) == CommandResult {
+      exit_code: 1,
+      stderr: "restows: line 4: W at 040184 and HELD at 020182 are long boxes that don't line up "
+        + "(line 2 keeps HELD on board)\n",
+    }
+  })
+}
