@@ -678,7 +678,7 @@ test "a voyage is refused just where the slow model refuses it" (
     _ = model.sail() catch refused {
       index = model.boxes.find(refused.box) else panic("it's one of the boxes")
       expect answer.exit_code == 1 and answer.stdout == ""
-      expect answer.stderr.starts_with("restows: line {index + 1}: {refused.box} ")
+      expect refused.reasons.any(reason => answer.stderr == "restows: line {index + 1}: {reason}\n")
       return
     }
 

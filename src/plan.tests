@@ -287,3 +287,22 @@ test "a kept box reads back as it was written" {
   written = parse_ship("keep B\nbox A 010182 X\nbox B 010184 X")
   expect parse_ship(format(written)).containers == written.containers
 }
+
+fn refusal(plan: Str) -> BadLine? {
+  _ = parse(plan) catch BadLine(bad) { return bad }
+  none
+}
+
+test "a refusal names a keep line just when the plan would be accepted without it" {
+  trips: List<Text> = ["P", "Q", "FAR", "P Q", "P FAR", "Q FAR"]
+  (a, b, place) = (trips[each(0..6)], trips[each(0..6)], each("020182", "030182", "040184"))
+  kind_of_a = if a.has(' ') { "load" } else { "box" }
+  kind_of_b = if b.has(' ') { "load" } else { "box" }
+  plan = "calls P Q\n{kind_of_a} A 020182 {a}\n{kind_of_b} B {place} {b}\nkeep A\nkeep B"
+
+  bad = refusal(plan) else panic("kept boxes never make room")
+  for (id, number) in [("A", 4), ("B", 5)] {
+    is_why = refusal(plan.replace("keep {id}", "")) is none
+    expect bad.reason.ends_with(" (line {number} keeps {id} on board)") == is_why
+  }
+}

@@ -16,18 +16,19 @@ pub data ModelCall {
   sailing: Size,
 }
 
-pub data Refused { box: Container }
+// There's a reason for each box that's in its way, and any of them may be given.
+pub data Refused { box: Container, reasons: List<Text> }
 
 pub fn Model.sail(self) -> List<ModelCall> {
   var on_board = List<Container>(), made = List<ModelCall>()
-  @load(edit on_board, @boxes.filter(box => box.origin is none))
-  for here in @calls {
+  @load(edit on_board, @boxes.filter(box => box.origin is none), [])
+  for index, here in @calls {
     arriving = on_board
     leaving = arriving.filter(box => box.destination == here and not box.is_kept)
     staying = arriving.filter(box => not leaving.has(box))
     loads = @boxes.filter(box => box.origin == here)
     on_board = copy staying
-    @load(edit on_board, loads)
+    @load(edit on_board, loads, @calls[..index + 1])
 
     lifted = @names_lifted(arriving, leaving) + @names_lifted(on_board, loads)
     made.push(ModelCall {
@@ -47,11 +48,27 @@ pub fn Model.sail(self) -> List<ModelCall> {
   made
 }
 
-fn Model.load(self, edit on_board: List<Container>, boxes: [Container]) {
+fn Model.load(self, edit on_board: List<Container>, boxes: [Container], called: [Name]) {
   for box in boxes {
-    if on_board.any(other => @clash(box.position, other.position)) { fail Refused { box } }
+    in_the_way = on_board.filter(other => @clash(box.position, other.position))
+    if in_the_way.size > 0 {
+      fail Refused { box, reasons: in_the_way.map(other => @reason(box, other, called)) }
+    }
+
     on_board.push(box)
   }
+}
+
+fn Model.reason(self, box: Container, other: Container, called: [Name]) -> Text {
+  clash = if box.position.tier == other.position.tier {
+    "{box} overlaps {other}"
+  } else {
+    "{box} and {other} are long boxes that don't line up"
+  }
+
+  if not called.has(other.destination) { return clash }
+  index = @plan().lines().find("keep {other.id}") else panic("it would have left otherwise")
+  "{clash} (line {index + 1} keeps {other.id} on board)"
 }
 
 fn Model.clash(self, a: Position, b: Position) -> Bool {
