@@ -24,7 +24,8 @@
 - A plan is refused at its first mistake, and nothing is counted. Mistakes include a name that's used twice, even by a box and a cover or by a box that has left and a load, and two boxes in one place at one time.
 - A stray line break anywhere in a `calls` line is a mistake of that line, and so comes ahead of the other lines'. One in a `deck` line that's otherwise good waits its turn among them.
 - A `load` line's names, position and ports are checked in line order. Only whether it fits waits until the end, and then the load's line is reported, even if the box in its way comes later in the plan.
-- A kept box still takes up its place, so a load that was planned for that place doesn't fit. A kept load still can't be for the call where it comes aboard, or an earlier one.
+- If several boxes are in a load's way, its refusal names one of them, and only gives a `keep` line for that one.
+- A kept load still can't be for the call where it comes aboard, or an earlier one.
 - A plan with only `keep` lines is refused for its first one, and not as empty.
 - A `calls` line alone doesn't keep a plan from being empty. A plan that has a mistake or is empty is refused as such, ahead of a `--port` that isn't a call or has no box, or a missing `calls` line.
 - A plan is refused if two long boxes that are on board together in one row overlap by half, as in bays 02 and 04, unless one is on deck and the other in the hold. They couldn't be stacked, and they would break rule 5.

@@ -101,7 +101,7 @@ When a port won't take a box, any plan, with or without a `calls` line, can say 
 
 Nothing changes for that box until its own port. There it's left in its place: it isn't counted as leaving, neither count clears a way to it, and no trace ends at it. It then sails on like cargo for a port that isn't a call, and `voyage` counts it as still on board.
 - There's no lift of it to bill, **unless it's in the way of cargo that does leave, or of a load.** Then it's a restow, even at its own port, like any box that stays.
-- It still takes up its place, so a load that clashes with it is a mistake.
+- It still takes up its place, so a load that clashes with it is a mistake, for every port. If the box would have left by then, had it not been kept, the message ends with its first `keep` line, as in "(line 4 keeps COFFEE on board)".
 - Keeping a box twice is the same as keeping it once. On a voyage, keeping one whose port isn't a call changes nothing.
 - A `keep` line with a bad name, or too few or too many words, is a mistake in its turn among the other lines. One whose id belongs to no box or load is a mistake too. The first of those is reported after the other lines' mistakes, and before loads that don't fit.
 

@@ -62,6 +62,6 @@ pub fn Calls.is_aboard(self, container: Container, leg: Size) -> Bool {
   has_come and (container.is_kept or not @has_left(container.destination, leg))
 }
 
-fn Calls.has_left(self, name: Name, leg: Size) -> Bool {
+pub fn Calls.has_left(self, name: Name, leg: Size) -> Bool {
   @find(name) is some(index) and index < leg
 }

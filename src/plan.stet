@@ -117,7 +117,13 @@ fn read_voyage(lines: [Str], deck: Tier?, keeps: KeepLines, take calls: Calls) -
   check_keeps(keeps, manifest.containers)
   Voyage(manifest) catch misfit {
     number = load_lines.get(misfit.load) else panic("each load has a line")
-    fail BadLine { number, reason: "{misfit.conflict}" }
+    var reason = "{misfit.conflict}"
+    if misfit.kept is some(id) {
+      keep_line = keeps.get(id) else panic("each kept box has a 'keep' line")
+      reason.add(" (line {keep_line} keeps {id} on board)")
+    }
+
+    fail BadLine { number, reason }
   }
 }
 

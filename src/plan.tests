@@ -276,7 +276,11 @@ test "the first keep line that names no box is reported after the other lines' m
 
 test "it's reported ahead of a load that doesn't fit, and of an empty plan" {
   plan = "calls X Y\nbox A 010182 X\nload B 010182 X Y\nkeep A"
-  expect parse(plan) fails BadLine { number: 3, reason: "B at 010182 overlaps A at 010182" }
+  expect parse(plan) fails BadLine {
+    number: 3,
+    reason: "B at 010182 overlaps A at 010182 (line 4 keeps A on board)",
+  }
+
   expect parse("{plan}\nkeep C") fails BadLine { number: 5, .. }
   expect parse("{each("", "calls X")}\nkeep A") fails BadLine { number: 2, .. }
 }

@@ -1,4 +1,5 @@
 // A manifest whose loads all fit, and the ship on each of its legs.
+import ./calls { Calls }
 import ./manifest { Manifest }
 import ./position { Tier }
 import ./ship { Conflict, Container, Name, Ship, clash, has_distinct_ids }
@@ -6,7 +7,8 @@ import ./ship { Conflict, Container, Name, Ship, clash, has_distinct_ids }
 pub type Voyage { pub readonly manifest: Manifest }
   claim every leg in 0..=@manifest.calls.ports.size { fits_on(@manifest, leg) }
 
-pub data Misfit { load: Name, conflict: Conflict }
+// `kept` is the box in the load's way, if that would have left by then had it not been kept.
+pub data Misfit { load: Name, conflict: Conflict, kept: Name? }
 
 // No two boxes that are on board on that leg clash.
 spec fn fits_on(manifest: Manifest, leg: Size) -> Bool {
@@ -58,8 +60,20 @@ fn check_loads(manifest: Manifest, index: Size) {
       other.id != load.id and manifest.containers.has(other) and calls.is_aboard(other, index + 1)
     }
 
-    on_board.add_container(load) catch conflict { fail Misfit { load: load.id, conflict } }
+    on_board.add_container(load) catch conflict {
+      fail Misfit { load: load.id, conflict, kept: kept_in_the_way(conflict, calls, index + 1) }
+    }
   }
+}
+
+// A box that's on board after its own port can only be a kept one.
+fn kept_in_the_way(conflict: Conflict, calls: Calls, leg: Size) -> Name? {
+  other = match conflict {
+    :same_place(_, box) | :staggered(_, box) => box
+    :repeated(_) => return none
+  }
+
+  if calls.has_left(other.destination, leg) { other.id } else { none }
 }
 
 // Its boxes are in the plan's order.

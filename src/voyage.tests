@@ -1,4 +1,3 @@
-import ./calls { Calls }
 import ./position { Bay, Position }
 
 fn box(id: Name, bay: Bay, tier: Tier, origin: Name?, destination: Name) -> Container {
