@@ -1067,3 +1067,13 @@ test "so is a long load that doesn't line up, by the box's first keep line" with
     }
   })
 }
+
+test "tier 100 is told where tiers stop" with scenarios {
+  input = "box A 020198 NLRTM\nbox B 0201100 DEHAM\n"
+  with_tool(() => {
+    expect run_command("count - --port NLRMT", input: input) == CommandResult {
+      exit_code: 1,
+      stderr: "restows: line 2: tiers are numbered from 01 to 99\n",
+    }
+  })
+}
