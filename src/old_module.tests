@@ -15,3 +15,13 @@ test "Go counts what's straight above the cargo" {
   ]
   expect OldModule.restows(containers, "HERE") == ["SHORT"]
 }
+
+test "every tier 00 is told both ends of the range" (place: Position) {
+  code = "{each(place.bay, 0).zero_pad(each(2, 3))}{place.row.zero_pad(2)}00"
+  expect OldModule.decode(code) fails glue.LibraryError {
+    message: "tiers are numbered from 01 to 99",
+  }
+}
+
+// A seventh digit belongs to the bay, so this isn't tier 102.
+expect OldModule.decode("0201102") == Position { bay: 20, row: 11, tier: 2 }
