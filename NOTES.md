@@ -20,6 +20,7 @@
 - Ids, cover names and ports have letters, digits, `-` and `_`. They're compared and printed in capitals.
 - A plan's lines end with LF or CR LF. Any other line break between its words, such as CR alone, is a mistake, even in a comment.
 - A plan needs no closing line.
+- A position whose bay and tier are both 00 is refused for its tier. `deck 00` has its own message, which also gives the range.
 - A deck that begins above 80, or below 50, may be misread with no warning if the plan has no `deck` line.
 - A plan is refused at its first mistake, and nothing is counted. Mistakes include a name that's used twice, even by a box and a cover or by a box that has left and a load, and two boxes in one place at one time.
 - A stray line break anywhere in a `calls` line is a mistake of that line, and so comes ahead of the other lines'. One in a `deck` line that's otherwise good waits its turn among them.

@@ -38,6 +38,8 @@ A plan is a text file, or `-` for standard input. Its lines can be in any order,
 
 A position is a bay (two or three digits), a row (two) and a tier (two). A 20-foot box has an odd bay. A 40-foot box has an even one, and fills the odd bays on both sides, so 02 is 01 and 03. A cover closes the hold, and carries the deck stacks, in its bays and rows.
 
+Tiers stop at 99. `0201100` is refused for its tier 00, but `0201102` is bay 20, row 11, tier 02.
+
 A plan may have one `deck` line, whose tier is a number from 1 to 99, in digits. That tier and those above it are on deck, and the covers lie just beneath it. Every rule about the deck or the hold goes by that line, also for the boxes that come before it. Positions are printed as the plan numbers them.
 - With no `deck` line the deck begins at 80, and a box at a tier from 50 to 79 is a mistake, since no hold is that deep. With one, even `deck 80`, those tiers are accepted.
 - A `deck` line with a bad tier, or too few or too many words, is a mistake. So is a second one, even with the same tier. The first such mistake is reported ahead of any other.

@@ -19,7 +19,7 @@ type Position struct {
 var (
 	ErrFormat = errors.New("a position is six or seven digits, for bay, row and tier")
 	ErrBay    = errors.New("bays are numbered from 01")
-	ErrTier   = errors.New("tiers are numbered from 01")
+	ErrTier   = errors.New("tiers are numbered from 01 to 99")
 )
 
 // Decode reads a position that's written as BBRRTT or BBBRRTT.
@@ -38,10 +38,10 @@ func Decode(code string) (Position, error) {
 
 	position := Position{Bay: number / 10000, Row: number / 100 % 100, Tier: number % 100}
 	switch {
-	case position.Bay == 0:
-		return Position{}, ErrBay
 	case position.Tier == 0:
 		return Position{}, ErrTier
+	case position.Bay == 0:
+		return Position{}, ErrBay
 	}
 	return position, nil
 }

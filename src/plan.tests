@@ -25,7 +25,7 @@ test "a mistake is reported with its line" {
   (line, reason) = each(
     ("box B 010184", unknown_line),
     ("box B 1-1-84 ON", "a position is six or seven digits, for bay, row and tier"),
-    ("box B 010100 ON", "tiers are numbered from 01"),
+    ("box B 010100 ON", "tiers are numbered from 01 to 99"),
     ("box B 010184 O.N", "'O.N' may only have letters, digits, - and _"),
     ("box a 010184 ON", "A is listed twice"),
     ("cover a 02 01", "A is listed twice"),
@@ -206,7 +206,7 @@ test "a mistake in a voyage is reported with its line" {
   (line, reason) = each(
     ("calls X Y", "a plan may only have one 'calls' line"),
     ("load B 010184 X", unknown_line),
-    ("load B 010100 X ON", "tiers are numbered from 01"),
+    ("load B 010100 X ON", "tiers are numbered from 01 to 99"),
     ("load B 010184 X. ON", "'X.' may only have letters, digits, - and _"),
     ("load a 010184 Y ON", "A is listed twice"),
     ("load B 010184 ON FAR", "ON isn't in a 'calls' line, so nothing can load there"),
