@@ -149,7 +149,12 @@ Only where a box for the port asked is kept, `count` and `compare` end with a li
 - The new count lifts nothing only to unload a kept box. Each restow and each lifted cover blocks a box that does leave, or a load. A kept box that blocks one of those is itself a restow, even at its own port.
 - A port's "Kept on board" list has all the kept boxes for that port, once each, and no others.
 
-**Where the proofs stop.** They begin once a plan's lines have been read into a deck, calls, boxes, loads and covers, with the kept boxes marked, and end before anything is printed. They don't see into Go, so nothing is proved of the old count itself, only of the old rule that describes it.
+**Proved of the commands** (src/open_holds.stet, src/plan.stet and src/main.stet):
+- The boxes and loads that are found to lack a cover are exactly those in the hold with some part under no cover, in the plan's order.
+- A command that reads a plan and succeeds prints a warning exactly when there's such a box. One that fails prints no warning.
+- `count` and `compare` accept a port exactly when it's a call or, with no `calls` line, when the plan has a box for it or no boxes at all.
+
+**Where the proofs stop.** They begin once a plan's lines have been read into a deck, calls, boxes, loads and covers, with the kept boxes marked, and say nothing of the words that are printed. They don't see into Go, so nothing is proved of the old count itself, only of the old rule that describes it.
 
 These steps are proved never to panic: adding a box, a load or a cover, checking that loads fit, working out what's on board at a call, the new count, and the search for a trace. The other proofs say that an answer is right if one is given. None says how long anything takes.
 
@@ -157,8 +162,8 @@ These steps are proved never to panic: adding a box, a load or a cover, checking
 
 **Only tested:**
 - The Go code gets the right containers, takes no kept box for leaving cargo, follows the old rule and decodes positions correctly.
-- Plans are read and written correctly, with their names in capitals, and a refusal gives the right line and reason. That includes finding the `deck` and `calls` lines, asking for them, marking the boxes that `keep` lines name, and the order of mistakes.
+- Plans are read and written correctly, with their names in capitals, and a refusal gives the right line and reason. That includes finding the `deck` and `calls` lines, asking for them, marking the boxes that `keep` lines name, saying when one of those is why a load doesn't fit, and the order of mistakes.
 - `--port` picks the right call, and boxes are listed in the plan's order. `voyage` adds up the calls and finds the repeated restows as a slow model does (src/voyage_model.tests).
 - Moving the deck changes nothing in the old count, the traces or the rest of the output, apart from the positions.
 - A made-up ship could be stowed: each stack has one cover, and each box stands on the floor, on a box of its own length or, if it's long, on two short ones. With `--plain`, the counts agree.
-- The options, the exit codes and all that's printed, including that each extra lift is printed with its own trace.
+- The options, the exit codes and all that's printed, including the warning's count and first box, and that each extra lift is printed with its own trace. The examples above that begin with `$` are run on plans that end in various ways.

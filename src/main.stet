@@ -145,6 +145,13 @@ fn bill_voyage(parsed: Plan) -> Text {
 }
 
 fn run(command: Command) {
+  // A bill comes with the warning exactly when a hold box lacks a cover.
+  claim if succeeds {
+    every read_plan(_) returned parsed { (io.print_error called) == (parsed.uncovered().size > 0) }
+  }
+
+  claim if fails { io.print_error never called }
+
   match command {
     :count(options) => print_bill(options.plan, parsed => {
       call = options.call_in(parsed)

@@ -4,7 +4,7 @@ import unicode
 import ./calls { Calls, RouteMistake }
 import ./manifest { Manifest }
 import ./old_module { OldModule }
-import ./open_holds
+import ./open_holds { lacks_cover }
 import ./piece { Piece }
 import ./position { Bay, Row, Tier, usual_deck }
 import ./ship { Container, Cover, Name, Ship }
@@ -79,6 +79,14 @@ fn Plan.is_empty(self) -> Bool {
 
 // The boxes and loads that lack a cover, in the plan's order.
 pub fn Plan.uncovered(self) -> List<Container> {
+  claim result == match self {
+    :ship(on_board) =>
+      on_board.containers.filter(box => lacks_cover(box, on_board.covers, on_board.deck))
+    :voyage(voyage) => voyage.manifest.containers.filter(box => {
+      lacks_cover(box, voyage.manifest.ship.covers, voyage.manifest.ship.deck)
+    })
+  }
+
   match self {
     :ship(on_board) => open_holds.uncovered(on_board.containers, on_board.covers, on_board.deck)
     :voyage(voyage) => {
