@@ -1,7 +1,7 @@
 # Notes
 
 ## Open questions
-- Should a kept box be billed at its own port when it's in the way of other cargo or a load? The ticket for `keep` says that it's left in its place, with no lift of it to bill. But then what's beneath it couldn't be reached, which breaks rule 3. So in just that case it's a restow, in both counts (rule 5), and it's still listed as kept.
+None.
 
 ## Rules that must always hold
 1. A container is billed once, however many others it blocks.
@@ -35,7 +35,6 @@
 - The old count looks up through a cover. Its stack is everything with one bay number and one row, in the hold and on deck.
 - The warning is printed after the bill, and not if the bill couldn't be written.
 - A hold with no cover is accepted with that warning, and its stacks carry straight on above the deck. Its hatch is open when something comes up from it, so a long box at 020182 is an extra lift over uncovered cargo at 010102.
-- Covers have no limit on their size or number, though `compare` takes seconds for one cover over 10,000 boxes, or for 200 that each span the ship.
 - A stack may be on, or under, several covers. Lifting any of them clears the deck stack, and reaching the hold stack lifts them all.
 - An even bay in a cover's range stands for both of its odd bays. A row that it lists twice counts once.
 - A call with no cargo on board isn't a mistake. It has 0 containers leaving, and no restows unless something loads there.

@@ -54,8 +54,6 @@ It counts the whole plan's boxes and loads, whichever port is asked for, and nam
 
 If a plan has no `calls` line, and has boxes, but none for the port asked, `count` and `compare` refuse that port as a wrong option. A kept box counts as a box for its port, and the plan's own mistakes come first. If the port is really meant, add a `calls` line.
 
-A plan has no closing line, so one that's cut short may go unnoticed. Boxes after the cut are left out, and one that's cut inside its port, as in `box B 010184 NLR`, is taken to stay on board.
-
 ## Voyages
 Without a `calls` line, every port is counted as if it were the first. With one, the plan is a voyage, and its `box` lines are the ship as it arrives at the first call. This is examples/voyage.plan:
 
@@ -102,7 +100,7 @@ When a port won't take a box, any plan, with or without a `calls` line, can say 
     keep COFFEE  # the id of a `box` or `load` line, in capitals or not
 
 Nothing changes for that box until its own port. There it's left in its place: it isn't counted as leaving, neither count clears a way to it, and no trace ends at it. It then sails on like cargo for a port that isn't a call, and `voyage` counts it as still on board.
-- There's no lift of it to bill, **unless it's in the way of cargo that does leave, or of a load.** Then it's a restow, even at its own port, like any box that stays.
+- There's no lift of it to bill, **unless it's in the way of cargo that does leave, or of a load.** Then it's a restow, even at its own port, like any box that stays. Both counts bill it by their usual rules, and it's still listed as kept.
 - It still takes up its place, so a load that clashes with it is a mistake, for every port. If the box would have left by then, had it not been kept, the message ends with its first `keep` line, as in "(line 4 keeps COFFEE on board)".
 - Keeping a box twice is the same as keeping it once. On a voyage, keeping one whose port isn't a call changes nothing.
 - A `keep` line with a bad name, or too few or too many words, is a mistake in its turn among the other lines. One whose id belongs to no box or load is a mistake too. The first of those is reported after the other lines' mistakes, and before loads that don't fit.
@@ -115,6 +113,18 @@ Only where a box for the port asked is kept, `count` and `compare` end with a li
       CHAIRS at 020284
     Kept on board: 1
       COFFEE at 020102
+
+## Limits
+These mistakes may go unnoticed, and give a wrong bill:
+- A forgotten `calls` line. Every port is then billed as the first, with the boxes that have left still on board.
+- A wrong `deck` line, which also turns off the check for tiers 50 to 79.
+- A mistyped port on a box, which then stays on board.
+- A plan, or any line of it, that's cut short. A plan has no closing line, so boxes after the cut are left out, and `box B 010184 NLR`, `keep C1` or `deck 8` may be taken as written.
+- A row that's left out of a cover, if no box in the hold is left uncovered by that.
+
+A second call at a port needs another name, such as NLRTM-2.
+
+Covers have no limit on their size or number, but huge ones can make `compare` take minutes.
 
 ## How far to trust it
 **Proved of the new count,** for every ship, deck and port, and for each call of a voyage (src/count.stet, src/call.stet, src/laws.stet, src/deck_laws.stet and src/call_laws.stet). *Cargo* is what leaves, on the ship as it arrives, and what loads, on the ship as it sails.

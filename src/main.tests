@@ -1077,3 +1077,15 @@ test "tier 100 is told where tiers stop" with scenarios {
     }
   })
 }
+
+test "a kept box that's straight over leaving cargo is billed in both counts" with scenarios {
+  input = "box CARGO 020182 NLRTM\nbox HELD 020184 NLRTM\nkeep HELD\n"
+  heading = "NLRTM: 1 container leaving, 0 hatch covers to lift\n"
+  kept = "Kept on board: 1\n  HELD at 020184\n"
+  with_tool(() => {
+    expect run_command("count - --port NLRTM", input: input)
+      == CommandResult { stdout: "{heading}Restows: 1\n  HELD at 020184\n{kept}" }
+    expect run_command("compare - --port NLRTM", input: input)
+      == CommandResult { stdout: "{heading}Old count: 1\nNew count: 1\nExtra lifts: 0\n{kept}" }
+  })
+}
