@@ -1,32 +1,27 @@
 # Notes
 
-## Open questions
-None.
-
 ## Rules that must always hold
+These hold wherever the deck begins, and at each call of a voyage, where its loads are also cargo to be reached.
+
 1. A container is billed once, however many others it blocks.
 2. Cargo leaving at this port is never billed as a restow.
 3. Nothing is left in the way: once the billed containers and the opened covers are off, nothing that stays is over anything that's lifted.
 4. Nobody pays for a needless lift: every restow can be traced down to cargo that leaves here.
 5. The old and new counts agree on deck stacks of equal-length boxes when no hatch needs opening. That goes for each such stack whose own hatch stays shut, whatever happens elsewhere on the ship.
 6. Whatever the old count billed, the new one bills too, so the extra lifts are the whole difference.
-7. Rules 1 to 6 hold wherever the deck begins. Moving the `deck` line and every deck box up or down by the same number of tiers, with the hold still beneath them, changes nothing but the positions that are printed.
-8. Rules 1 to 7 hold at each call of a voyage, with its loads as cargo to be reached.
-9. No box is lost or made up. Each is on board from its start until its own port, and leaves there once, unless it's kept. It's billed only at calls where it both arrives and sails.
-10. A kept box never leaves, and nothing is lifted only to unload it. Keeping it doesn't change where any other box leaves.
-11. A bill comes with the warning exactly when a hold box lacks a cover.
+7. Moving the `deck` line and every deck box up or down by the same number of tiers, with the hold still beneath them, changes nothing but the positions that are printed.
+8. No box is lost or made up. Each is on board from its start until its own port, and leaves there once, unless it's kept. It's billed only at calls where it both arrives and sails.
+9. A kept box never leaves, and nothing is lifted only to unload it. Keeping it doesn't change where any other box leaves.
+10. A bill comes with the warning exactly when a hold box lacks a cover.
 
 ## Other rules
 - Ids, cover names and ports have letters, digits, `-` and `_`. They're compared and printed in capitals.
 - A plan's lines end with LF or CR LF. Any other line break between its words, such as CR alone, is a mistake, even in a comment.
-- A plan needs no closing line.
 - A position whose bay and tier are both 00 is refused for its tier. `deck 00` has its own message, which also gives the range.
-- A deck that begins above 80, or below 50, may be misread with no warning if the plan has no `deck` line.
 - A plan is refused at its first mistake, and nothing is counted. Mistakes include a name that's used twice, even by a box and a cover or by a box that has left and a load, and two boxes in one place at one time.
 - A stray line break anywhere in a `calls` line is a mistake of that line, and so comes ahead of the other lines'. One in a `deck` line that's otherwise good waits its turn among them.
 - A `load` line's names, position and ports are checked in line order. Only whether it fits waits until the end, and then the load's line is reported, even if the box in its way comes later in the plan.
 - If several boxes are in a load's way, its refusal names one of them, and only gives a `keep` line for that one.
-- A kept load still can't be for the call where it comes aboard, or an earlier one.
 - A plan with only `keep` lines is refused for its first one, and not as empty.
 - A `calls` line alone doesn't keep a plan from being empty. A plan that has a mistake or is empty is refused as such, ahead of a `--port` that isn't a call or has no box, or a missing `calls` line.
 - A plan is refused if two long boxes that are on board together in one row overlap by half, as in bays 02 and 04, unless one is on deck and the other in the hold. They couldn't be stacked, and they would break rule 5.

@@ -117,6 +117,7 @@ Only where a box for the port asked is kept, `count` and `compare` end with a li
 ## Limits
 These mistakes may go unnoticed, and give a wrong bill:
 - A forgotten `calls` line. Every port is then billed as the first, with the boxes that have left still on board.
+- A forgotten `deck` line, if the deck begins above 80 or below 50.
 - A wrong `deck` line, which also turns off the check for tiers 50 to 79.
 - A mistyped port on a box, which then stays on board.
 - A plan, or any line of it, that's cut short. A plan has no closing line, so boxes after the cut are left out, and `box B 010184 NLR`, `keep C1` or `deck 8` may be taken as written.
