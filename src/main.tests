@@ -2,8 +2,8 @@ import server/scenarios { CommandResult, run_command, write_file }
 import ./position { Position }
 import ./ship { Container, Ship }
 import ./small_ships { SmallBox, SmallCover, SmallDeck, small_ship }
-import ./small_voyages { SmallTrip, small_calls }
-import ./voyage_model { Model, ModelCall }
+import ./small_voyages { SmallTrip, small_calls, small_model }
+import ./voyage_model { Model }
 
 const example: [u8] = embed "../examples/bay.plan"
 const example_voyage: [u8] = embed "../examples/voyage.plan"
@@ -596,75 +596,22 @@ test "voyage asks for a calls line, if nothing else is wrong" with scenarios {
   })
 }
 
-// This starts with a cover, so that it's never empty.
-fn model_of(trips: [SmallTrip], covers: [SmallCover], deck: SmallDeck) -> Model {
-  Model {
-    calls: small_calls,
-    boxes: List.filled_by(trips.size, index => trips[index].container(index, deck)),
-    covers: small_ship([], [SmallCover { bays: (1, 1), rows: [0] }] + covers, deck).covers,
-    deck,
-  }
-}
-
-fn Model.leave_misfits_ashore(edit self) {
-  _ = @sail() catch refused {
-    @boxes.retain(box => box != refused.box)
-    return @leave_misfits_ashore()
-  }
-}
-
-fn model_bill(made: ModelCall) -> Text {
-  loading = if made.loading > 0 { " {made.loading} loading," } else { "" }
-  "{made.here}: {made.leaving.with_noun("container")} leaving,{loading} "
-    + "{made.covers.with_noun("hatch cover")} to lift\nRestows: {made.restows.size}\n"
-    + made.restows.map(box => "  {box}\n").join("")
-    + model_kept(made.kept)
-}
-
-fn model_kept(kept: [Container]) -> Text {
-  if kept.is_empty() { return "" }
-  "Kept on board: {kept.size}\n" + kept.map(box => "  {box}\n").join("")
-}
-
-fn model_row(label: Str, made: [ModelCall]) -> Text {
-  old_count = made.sum(call => call.old_count)
-  new_count = made.sum(call => call.restows.size)
-  "{label} {made.sum(call => call.leaving)} {made.sum(call => call.loading)} "
-    + "{made.sum(call => call.covers)} {old_count} {new_count} {new_count - old_count}"
-}
-
-// These have one space between their words.
-fn model_voyage_lines(boxes: [Container], made: [ModelCall]) -> List<Text> {
-  repeats = boxes.filter_map(box => {
-    ports = made.filter(call => call.restows.has(box)).map(call => call.here)
-    if ports.size > 1 { "{box}: {ports.join(", ")}" } else { none }
-  })
-
-  var lines: List<Text> = ["Port Leaving Loading Covers Old New Extra"]
-  for call in made { lines.push(model_row(call.here, [call])) }
-  lines.push(model_row("Total", made))
-  lines.push("Still on board: {made[made.size - 1].sailing}")
-  lines.push("Restowed more than once: {repeats.size}")
-  lines + repeats
-}
-
 test "a voyage is billed as the slow model bills it" (
   trips: [SmallTrip; 24],
   covers: List<SmallCover>,
   deck: SmallDeck,
 ) with scenarios {
-  var model = model_of(trips, covers, deck)
+  var model = small_model(trips, covers, deck)
   model.leave_misfits_ashore()
   (made, input) = (model.sail(), model.plan())
   with_tool(() => {
     for call in made {
       expect run_command("count - --port {call.here}", input: input)
-        == CommandResult { stdout: model_bill(call), stderr: model.warning() }
+        == CommandResult { stdout: call.bill(), stderr: model.warning() }
     }
 
     printed = run_command("voyage -", input: input).stdout
-    expect printed.lines().map(line => line.words().list().join(" "))
-      == model_voyage_lines(model.boxes, made)
+    expect printed.lines().map(line => line.words().list().join(" ")) == model.voyage_lines(made)
   })
 }
 
@@ -672,7 +619,7 @@ test "a voyage is refused just where the slow model refuses it" (
   trips: [SmallTrip; 8],
   deck: SmallDeck,
 ) with scenarios {
-  model = model_of(trips, [], deck)
+  model = small_model(trips, [], deck)
   with_tool(() => {
     answer = run_command("count - --port P", input: model.plan())
     _ = model.sail() catch refused {
@@ -691,7 +638,7 @@ test "wherever a voyage's deck begins, only the printed positions change" (
   covers: List<SmallCover>,
   deck: SmallDeck,
 ) with scenarios {
-  var low = model_of(trips, covers, deck)
+  var low = small_model(trips, covers, deck)
   low.leave_misfits_ashore()
   high = Model {
     ..low,
@@ -895,8 +842,8 @@ test "keeping a box is like giving it a made-up port, apart from the list" (
   deck: SmallDeck,
   is_voyage: Bool,
 ) with scenarios {
-  var model = model_of(trips, covers, deck)
-  if not is_voyage { model.boxes.retain(box => box.origin is none) }
+  var model = small_model(trips, covers, deck)
+  if not is_voyage { model.remove_calls() }
   model.leave_misfits_ashore()
   rerouted = Model {
     ..model,
@@ -905,11 +852,10 @@ test "keeping a box is like giving it a made-up port, apart from the list" (
     }),
   }
 
-  calls = if is_voyage { "calls" } else { "# calls" }
   command = "compare - --port Q --all"
   kept = model.boxes.filter(box => box.is_kept and box.destination == "Q")
   with_tool(() => {
-    answer = run_command(command, input: model.plan().replace("calls", calls))
+    answer = run_command(command, input: model.plan())
     if not is_voyage and model.boxes.size > 0 and model.boxes.all(box => box.destination != "Q") {
       expect answer == refused_port("Q")
       return
@@ -918,7 +864,8 @@ test "keeping a box is like giving it a made-up port, apart from the list" (
     // Rerouting may leave no box for Q, so a plan that's no voyage gets Q as its only call.
     rerouted_plan = Model { ..rerouted, calls: if is_voyage { small_calls } else { ["Q"] } }.plan()
     stdout = run_command(command, input: rerouted_plan).stdout
-    expect answer == CommandResult { stdout: stdout + model_kept(kept), stderr: model.warning() }
+    expect answer
+      == CommandResult { stdout: stdout + voyage_model.kept_list(kept), stderr: model.warning() }
   })
 }
 
@@ -972,10 +919,10 @@ test "a bill comes with the warning just when a hold box lacks a cover" (
   deck: SmallDeck,
   is_voyage: Bool,
 ) with scenarios {
-  var model = model_of(trips, covers, deck)
-  if not is_voyage { model.boxes.retain(box => box.origin is none) }
+  var model = small_model(trips, covers, deck)
+  if not is_voyage { model.remove_calls() }
   model.leave_misfits_ashore()
-  input = model.plan().replace("calls", if is_voyage { "calls" } else { "# calls" })
+  input = model.plan()
   with_tool(() => {
     for command in ["count - --port P", "compare - --port R", "voyage -"] {
       answer = run_command(command, input: input)

@@ -5,6 +5,7 @@ import ./position { Position }
 import ./ship { Container, Name }
 import ./small_ships { SmallBay, SmallCover, SmallDeck, SmallLevel, SmallRow, small_ship }
 import ./voyage { Voyage }
+import ./voyage_model { Model }
 
 pub const small_calls: List<Name> = ["P", "Q", "R"]
 const destinations: List<Name> = ["P", "Q", "R", "FAR"]
@@ -47,4 +48,14 @@ pub fn small_voyage(trips: [SmallTrip], covers: [SmallCover], deck: SmallDeck) -
   }
 
   voyage
+}
+
+// Its boxes may not all fit. It starts with a cover, so that its plan is never empty.
+pub fn small_model(trips: [SmallTrip], covers: [SmallCover], deck: SmallDeck) -> Model {
+  Model {
+    calls: small_calls,
+    boxes: List.filled_by(trips.size, index => trips[index].container(index, deck)),
+    covers: small_ship([], [SmallCover { bays: (1, 1), rows: [0] }] + covers, deck).covers,
+    deck,
+  }
 }

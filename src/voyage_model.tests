@@ -1,5 +1,6 @@
-// A slow, plain version of a voyage, written from the rules in README.md. It sails the ship from
-// port to port, and uses none of the program's functions, so that it can't share their mistakes.
+// A slow, plain version of a voyage, written from the rules in README.md and NOTES.md. It sails the
+// ship from port to port, and uses none of the program's functions, so that it can't share their
+// mistakes.
 import ./position { Position }
 import ./ship { Container, Cover, Name }
 
@@ -18,6 +19,19 @@ pub data ModelCall {
 
 // There's a reason for each box that's in its way, and any of them may be given.
 pub data Refused { box: Container, reasons: List<Text> }
+
+// Makes this a plan that's no voyage: it has no `calls` line, and so no loads.
+pub fn Model.remove_calls(edit self) {
+  @calls.clear()
+  @boxes.retain(box => box.origin is none)
+}
+
+pub fn Model.leave_misfits_ashore(edit self) {
+  _ = @sail() catch refused {
+    @boxes.retain(box => box != refused.box)
+    return @leave_misfits_ashore()
+  }
+}
 
 pub fn Model.sail(self) -> List<ModelCall> {
   var on_board = List<Container>(), made = List<ModelCall>()
@@ -117,6 +131,42 @@ fn Model.names_lifted(self, on_board: [Container], cargo: [Container]) -> List<T
   }
 }
 
+// What `count` prints for this call.
+pub fn ModelCall.bill(self) -> Text {
+  loading = if @loading > 0 { " {@loading} loading," } else { "" }
+  "{@here}: {@leaving.with_noun("container")} leaving,{loading} "
+    + "{@covers.with_noun("hatch cover")} to lift\nRestows: {@restows.size}\n"
+    + @restows.map(box => "  {box}\n").join("")
+    + kept_list(@kept)
+}
+
+pub fn kept_list(kept: [Container]) -> Text {
+  if kept.is_empty() { return "" }
+  "Kept on board: {kept.size}\n" + kept.map(box => "  {box}\n").join("")
+}
+
+// What `voyage` prints for these calls, but with one space between the words of each line.
+pub fn Model.voyage_lines(self, made: [ModelCall]) -> List<Text> {
+  repeats = @boxes.filter_map(box => {
+    ports = made.filter(call => call.restows.has(box)).map(call => call.here)
+    if ports.size > 1 { "{box}: {ports.join(", ")}" } else { none }
+  })
+
+  var lines: List<Text> = ["Port Leaving Loading Covers Old New Extra"]
+  for call in made { lines.push(table_row(call.here, [call])) }
+  lines.push(table_row("Total", made))
+  lines.push("Still on board: {made[made.size - 1].sailing}")
+  lines.push("Restowed more than once: {repeats.size}")
+  lines + repeats
+}
+
+fn table_row(label: Str, made: [ModelCall]) -> Text {
+  old_count = made.sum(call => call.old_count)
+  new_count = made.sum(call => call.restows.size)
+  "{label} {made.sum(call => call.leaving)} {made.sum(call => call.loading)} "
+    + "{made.sum(call => call.covers)} {old_count} {new_count} {new_count - old_count}"
+}
+
 // What comes with each of this plan's bills, on standard error.
 pub fn Model.warning(self) -> Text {
   uncovered = @boxes.filter(box => {
@@ -152,5 +202,6 @@ pub fn Model.plan(self) -> Text {
     if box.is_kept { text.add("keep {box.id}\n") }
   }
 
-  text + "calls {@calls.join(" ")}\ndeck {@deck}\n"
+  if not @calls.is_empty() { text.add("calls {@calls.join(" ")}\n") }
+  text + "deck {@deck}\n"
 }
