@@ -1,20 +1,29 @@
 import server/scenarios { CommandResult, run_command, write_file }
-import ./position { Position }
-import ./ship { Container, Ship }
 import ./small_ships { SmallBox, SmallCover, SmallDeck, small_ship }
 import ./small_voyages { SmallTrip, small_calls, small_model }
-import ./voyage_model { Model }
 
 const example: [u8] = embed "../examples/bay.plan"
 const example_voyage: [u8] = embed "../examples/voyage.plan"
 
-fn with_tool(scene: fn()) {
+pub fn with_tool(scene: fn()) {
   scenarios.run(
     main,
     autostart: false,
     files: [("bay.plan", example), ("voyage.plan", example_voyage)],
     scene,
   )
+}
+
+pub const commands: List<Text> = ["count - --port HERE", "compare - --port HERE --all"]
+
+pub const refused_as_empty = CommandResult { exit_code: 1, stderr: "restows: the plan is empty\n" }
+
+pub fn refused_port(here: Str) -> CommandResult {
+  CommandResult {
+    exit_code: 2,
+    stderr: "restows: no box is for --port {here}, so add a 'calls PORT...' line "
+      + "if it's really meant (see --help)\n",
+  }
 }
 
 test "count lists the restows" with scenarios {
@@ -215,166 +224,6 @@ test "trial runs just if make can print every one of its ships" with scenarios {
     }
   })
 }
-
-const low_deck: Str = """
-  cover H 02 01,03
-  box COFFEE 020102 NLRTM
-  box TOYS 020172 DEHAM
-  box SHOES 020372 DEHAM
-  box BOOKS 020374 DEHAM
-  """
-
-test "a deck that's numbered from 72 isn't taken for the hold" with scenarios {
-  expected = """
-    NLRTM: 1 container leaving, 1 hatch cover to lift
-    Restows: 3
-      TOYS at 020172
-      SHOES at 020372
-      BOOKS at 020374
-
-    """
-  with_tool(() => {
-    expect run_command("count - --port NLRTM", input: low_deck) == CommandResult {
-      exit_code: 1,
-      stderr: "restows: line 3: tier 72 is too high for a hold, so add a 'deck TIER' line "
-        + "to say where the deck begins\n",
-    }
-
-    expect run_command("count - --port NLRTM", input: "deck 72\n{low_deck}")
-      == CommandResult { stdout: expected }
-  })
-}
-
-test "cargo on a low deck lifts no cover" with scenarios {
-  input = """
-    cover H 02 01,03
-    box TEA 020172 NLRTM
-    box TOYS 020174 DEHAM
-    box SHOES 020372 DEHAM
-    box BOOKS 020382 DEHAM
-    deck 72 # a very large ship
-    """
-  expected = """
-    NLRTM: 1 container leaving, 0 hatch covers to lift
-    Old count: 1
-    New count: 1
-    Extra lifts: 0
-
-    """
-  with_tool(() => {
-    expect run_command("compare - --port NLRTM", input: input) == CommandResult { stdout: expected }
-  })
-}
-
-test "under a high deck, tier 80 is in the hold" with scenarios {
-  input = """
-    deck 82
-    cover H 02 01,03
-    box COFFEE 020180 NLRTM
-    box PAPER 020378 DEHAM
-    box SHOES 020382 DEHAM
-    """
-  expected = """
-    NLRTM: 1 container leaving, 1 hatch cover to lift
-    Old count: 0
-    New count: 1
-    Extra lifts: 1
-      SHOES at 020382
-        is over cover H, which is over COFFEE at 020180
-
-    """
-  with_tool(() => {
-    expect run_command("compare - --port NLRTM", input: input) == CommandResult { stdout: expected }
-  })
-}
-
-// One way to number a ship's tiers. The hold's highest is `hold_top`, and the deck's lowest `deck`.
-data Numbering { hold_top: Int, deck: SmallDeck } where 3 <= hold_top < deck
-
-const usual_numbering = Numbering { hold_top: 6, deck: 80 }
-
-fn Numbering.boxes(self, drawn: Ship) -> List<Container> {
-  drawn.containers.map(box => {
-    level = box.position.tier - drawn.deck
-    tier = if level >= 0 { @deck + level } else { @hold_top + 1 + level }
-    Container { ..box, position: Position { ..box.position, tier } }
-  })
-}
-
-// The boxes come first, and there's no `deck` line.
-fn Numbering.lines(self, drawn: Ship) -> List<Text> {
-  @boxes(drawn).map(box => "box {box.id} {box.position} {box.destination}")
-    + drawn.covers.map(cover => {
-      "cover {cover.name} {cover.first_bay}-{cover.last_bay} {cover.rows.map(row => "{row}").join(",")}"
-    })
-}
-
-// What a command prints for the ship as it's usually numbered, with this numbering's positions.
-fn Numbering.right_answer(self, drawn: Ship, command: Str) -> CommandResult {
-  if drawn.containers.all(box => box.destination == "ON") { return refused_port("HERE") }
-
-  usual = run_command(command, input: usual_numbering.lines(drawn).join("\n"))
-  expect usual.exit_code == 0
-
-  with_positions(usual, usual_numbering.boxes(drawn), @boxes(drawn))
-}
-
-fn with_positions(take answer: CommandResult, from: [Container], to: [Container]) -> CommandResult {
-  for index, box in from {
-    answer.stdout = answer.stdout.replace("{box}", "{to[index]}")
-    answer.stderr = answer.stderr.replace("{box}", "{to[index]}")
-  }
-
-  answer
-}
-
-const commands: List<Text> = ["count - --port HERE", "compare - --port HERE --all"]
-
-test "wherever a plan says that its deck begins, only the printed positions change" (
-  boxes: [SmallBox; 16],
-  covers: List<SmallCover>,
-  deck: SmallDeck,
-  gap: u8,
-  deck_line: u8,
-) with scenarios {
-  drawn = small_ship(boxes, covers, 80)
-  numbering = Numbering { hold_top: max(deck - 1 - gap, 3), deck }
-  var lines = numbering.lines(drawn)
-  lines.insert(deck_line % (lines.size + 1), "deck {deck}")
-  with_tool(() => {
-    for command in commands {
-      expect run_command(command, input: lines.join("\n")) == numbering.right_answer(drawn, command)
-    }
-  })
-}
-
-type LowDeck = Int where 50 <= it <= 80
-type LowHoldTop = Int where 3 <= it <= 49
-
-test "a plan that doesn't say is billed rightly, or refused at the first box that's in doubt" (
-  boxes: [SmallBox; 16],
-  covers: List<SmallCover>,
-  deck: LowDeck,
-  hold_top: LowHoldTop,
-) with scenarios {
-  drawn = small_ship(boxes, covers, 80)
-  numbering = Numbering { hold_top, deck }
-  in_doubt = numbering.boxes(drawn).find_where(box => deck <= box.position.tier < 80)
-  with_tool(() => {
-    for command in commands {
-      answer = run_command(command, input: numbering.lines(drawn).join("\n"))
-      if in_doubt is some(index) {
-        expect answer.exit_code == 1 and answer.stdout == ""
-        expect answer.stderr.starts_with("restows: line {index + 1}: ")
-        expect answer.stderr.contains("add a 'deck TIER' line")
-      } else {
-        expect answer == numbering.right_answer(drawn, command)
-      }
-    }
-  })
-}
-
-const refused_as_empty = CommandResult { exit_code: 1, stderr: "restows: the plan is empty\n" }
 
 test "a plan that make failed to write isn't billed as an empty ship" with scenarios {
   with_tool(() => {
@@ -633,242 +482,6 @@ test "a voyage is refused just where the slow model refuses it" (
   })
 }
 
-test "wherever a voyage's deck begins, only the printed positions change" (
-  trips: [SmallTrip; 24],
-  covers: List<SmallCover>,
-  deck: SmallDeck,
-) with scenarios {
-  var low = small_model(trips, covers, deck)
-  low.leave_misfits_ashore()
-  high = Model {
-    ..low,
-    deck: 96,
-    boxes: low.boxes.map(box => {
-      tier = box.position.tier + if box.position.tier >= deck { 96 - deck } else { 0 }
-      Container { ..box, position: Position { ..box.position, tier } }
-    }),
-  }
-
-  with_tool(() => {
-    for command in ["compare - --port Q --all", "voyage -"] {
-      answer = run_command(command, input: low.plan())
-      expect answer.exit_code == 0 and answer.stderr == low.warning()
-      expect run_command(command, input: high.plan())
-        == with_positions(answer, low.boxes, high.boxes)
-    }
-  })
-}
-
-test "no cover is lifted for a kept box" with scenarios {
-  input = """
-    cover H 02 01,03
-    box COFFEE 020102 NLRTM
-    box TOYS 020182 DEHAM
-    box SHOES 020382 DEHAM
-    box TEA 010282 NLRTM
-    box RICE 030282 NLRTM
-    box CHAIRS 020284 DEHAM
-    keep COFFEE
-    """
-  expected = """
-    NLRTM: 2 containers leaving, 0 hatch covers to lift
-    Restows: 1
-      CHAIRS at 020284
-    Kept on board: 1
-      COFFEE at 020102
-
-    """
-  with_tool(() => {
-    expect run_command("count - --port NLRTM", input: input) == CommandResult { stdout: expected }
-  })
-}
-
-test "no trace ends at a kept box, and they're listed in the plan's order" with scenarios {
-  input = """
-    cover H 02 01,03
-    box COFFEE 020102 NLRTM
-    box TOYS 020182 DEHAM
-    box SHOES 020382 DEHAM
-    box TEA 010282 NLRTM
-    box RICE 030282 NLRTM
-    box CHAIRS 020284 DEHAM
-    keep TEA
-    keep COFFEE
-    """
-  expected = """
-    NLRTM: 1 container leaving, 0 hatch covers to lift
-    Old count: 0
-    New count: 1
-    Extra lifts: 1
-      CHAIRS at 020284
-        is over RICE at 030282
-    Kept on board: 2
-      COFFEE at 020102
-      TEA at 010282
-
-    """
-  with_tool(() => {
-    expect run_command("compare - --port NLRTM", input: input) == CommandResult { stdout: expected }
-  })
-}
-
-test "a kept box is like any other before its port, and sails on after it" with scenarios {
-  input = """
-    calls NLRTM DEHAM GBFXT
-    box OIL 020182 NLRTM
-    box TOYS 020184 DEHAM
-    box NUTS 020282 GBFXT
-    box SHOES 020284 DEHAM
-    box BEER 020382 DEHAM
-    box PAPER 020384 GBFXT
-    box STEEL 020482 USNYC
-    keep TOYS
-    keep SHOES
-    keep BEER
-    keep STEEL
-    """
-  bill = """
-    NLRTM: 1 container leaving, 0 hatch covers to lift
-    Restows: 1
-      TOYS at 020184
-
-    """
-  totals = """
-    Port   Leaving  Loading  Covers  Old  New  Extra
-    NLRTM        1        0       0    1    1      0
-    DEHAM        0        0       0    0    0      0
-    GBFXT        2        0       0    1    1      0
-    Total        3        0       0    2    2      0
-    Still on board: 4
-    Restowed more than once: 0
-
-    """
-  with_tool(() => {
-    expect run_command("count - --port NLRTM", input: input) == CommandResult { stdout: bill }
-    expect run_command("voyage -", input: input) == CommandResult { stdout: totals }
-  })
-}
-
-test "a kept load still comes aboard" with scenarios {
-  input = """
-    keep wine
-    keep Tiles
-    keep WINE
-    calls NLRTM DEHAM
-    cover H 02 01,03
-    box TILES 020302 DEHAM
-    load WINE 020102 NLRTM DEHAM
-    box SHOES 020382 USNYC
-    """
-  bill = """
-    DEHAM: 0 containers leaving, 0 hatch covers to lift
-    Restows: 0
-    Kept on board: 2
-      TILES at 020302
-      WINE at 020102
-
-    """
-  totals = """
-    Port   Leaving  Loading  Covers  Old  New  Extra
-    NLRTM        0        1       1    0    1      1
-    DEHAM        0        0       0    0    0      0
-    Total        0        1       1    0    1      1
-    Still on board: 3
-    Restowed more than once: 0
-
-    """
-  with_tool(() => {
-    expect run_command("count - --port DEHAM", input: input) == CommandResult { stdout: bill }
-    expect run_command("voyage -", input: input) == CommandResult { stdout: totals }
-  })
-}
-
-test "a kept box that's over leaving cargo or a load is billed, and is still listed"
-    with scenarios {
-  input = """
-    calls X
-    box TEA 010182 X
-    box OVER_TEA 020184 X
-    box TOP 030186 ON
-    box OVER_WINE 010384 X
-    load WINE 010382 X ON
-    keep OVER_TEA
-    keep OVER_WINE
-    """
-  expected = """
-    X: 1 container leaving, 1 loading, 0 hatch covers to lift
-    Old count: 1
-    New count: 3
-    Extra lifts: 2
-      OVER_TEA at 020184
-        is over TEA at 010182
-      TOP at 030186
-        is over OVER_TEA at 020184, which is over TEA at 010182
-    Kept on board: 2
-      OVER_TEA at 020184
-      OVER_WINE at 010384
-
-    """
-  with_tool(() => {
-    expect run_command("compare - --port X", input: input) == CommandResult { stdout: expected }
-  })
-}
-
-test "a keep line that names no box is refused, unless another line is wrong" with scenarios {
-  no_box = """
-    calls NLRTM DEHAM
-    cover H 02 01
-    box TOYS 020182 DEHAM
-    load WINE 020182 NLRTM DEHAM
-    keep H
-    keep NOBODY
-    """
-  bad_line = "keep NOBODY\nbox TEA 010282 NLRTM\nkeep TEA NLRTM\nbox TEA 030282 NLRTM\n"
-  with_tool(() => {
-    expect run_command("voyage -", input: no_box) == CommandResult {
-      exit_code: 1,
-      stderr: "restows: line 5: H isn't a box or a load, so it can't be kept\n",
-    }
-
-    answer = run_command("count - --port NLRTM", input: bad_line)
-    expect answer.exit_code == 1 and answer.stdout == ""
-    expect answer.stderr.starts_with("restows: line 3: expected ")
-  })
-}
-
-test "keeping a box is like giving it a made-up port, apart from the list" (
-  trips: [SmallTrip; 24],
-  covers: List<SmallCover>,
-  deck: SmallDeck,
-  is_voyage: Bool,
-) with scenarios {
-  var model = small_model(trips, covers, deck)
-  if not is_voyage { model.remove_calls() }
-  model.leave_misfits_ashore()
-  rerouted = Model {
-    ..model,
-    boxes: model.boxes.map(box => {
-      if box.is_kept { Container { ..box, destination: "NOWHERE", is_kept: false } } else { box }
-    }),
-  }
-
-  command = "compare - --port Q --all"
-  kept = model.boxes.filter(box => box.is_kept and box.destination == "Q")
-  with_tool(() => {
-    answer = run_command(command, input: model.plan())
-    if not is_voyage and model.boxes.size > 0 and model.boxes.all(box => box.destination != "Q") {
-      expect answer == refused_port("Q")
-      return
-    }
-
-    // Rerouting may leave no box for Q, so a plan that's no voyage gets Q as its only call.
-    rerouted_plan = Model { ..rerouted, calls: if is_voyage { small_calls } else { ["Q"] } }.plan()
-    stdout = run_command(command, input: rerouted_plan).stdout
-    expect answer
-      == CommandResult { stdout: stdout + voyage_model.kept_list(kept), stderr: model.warning() }
-  })
-}
-
 test "a row that's left out of a cover is warned of" with scenarios {
   input = """
     cover H 02 01
@@ -957,14 +570,6 @@ test "a mistyped port is a wrong option, and isn't billed 0" with scenarios {
   })
 }
 
-fn refused_port(here: Str) -> CommandResult {
-  CommandResult {
-    exit_code: 2,
-    stderr: "restows: no box is for --port {here}, so add a 'calls PORT...' line "
-      + "if it's really meant (see --help)\n",
-  }
-}
-
 test "a port with no box is billed if it's a call, and a plan's own mistakes come first"
     with scenarios {
   (command, input) = ("count - --port NLRMT", "box A 020182 NLRTM\n")
@@ -994,27 +599,6 @@ test "a kept box counts as a box for its port" with scenarios {
   })
 }
 
-test "a load that doesn't fit is told which line keeps the box in its way" with scenarios {
-  input = "calls A B\nbox HELD 020182 B\nload W 020182 B C\nkeep HELD\n"
-  with_tool(() => {
-    expect run_command("count - --port {each("A", "B")}", input: input) == CommandResult {
-      exit_code: 1,
-      stderr: "restows: line 3: W at 020182 overlaps HELD at 020182 (line 4 keeps HELD on board)\n",
-    }
-  })
-}
-
-test "so is a long load that doesn't line up, by the box's first keep line" with scenarios {
-  input = "calls A B C\nkeep held\nbox HELD 020182 A\nload W 040184 B C\nkeep HELD\n"
-  with_tool(() => {
-    expect run_command("voyage -", input: input) == CommandResult {
-      exit_code: 1,
-      stderr: "restows: line 4: W at 040184 and HELD at 020182 are long boxes that don't line up "
-        + "(line 2 keeps HELD on board)\n",
-    }
-  })
-}
-
 test "tier 100 is told where tiers stop" with scenarios {
   input = "box A 020198 NLRTM\nbox B 0201100 DEHAM\n"
   with_tool(() => {
@@ -1022,17 +606,5 @@ test "tier 100 is told where tiers stop" with scenarios {
       exit_code: 1,
       stderr: "restows: line 2: tiers are numbered from 01 to 99\n",
     }
-  })
-}
-
-test "a kept box that's straight over leaving cargo is billed in both counts" with scenarios {
-  input = "box CARGO 020182 NLRTM\nbox HELD 020184 NLRTM\nkeep HELD\n"
-  heading = "NLRTM: 1 container leaving, 0 hatch covers to lift\n"
-  kept = "Kept on board: 1\n  HELD at 020184\n"
-  with_tool(() => {
-    expect run_command("count - --port NLRTM", input: input)
-      == CommandResult { stdout: "{heading}Restows: 1\n  HELD at 020184\n{kept}" }
-    expect run_command("compare - --port NLRTM", input: input)
-      == CommandResult { stdout: "{heading}Old count: 1\nNew count: 1\nExtra lifts: 0\n{kept}" }
   })
 }
