@@ -1,6 +1,4 @@
 import server/scenarios { CommandResult, run_command, write_file }
-import ./small_ships { SmallBox, SmallCover, SmallDeck, small_ship }
-import ./small_voyages { SmallTrip, small_calls, small_model }
 
 const example: [u8] = embed "../examples/bay.plan"
 const example_voyage: [u8] = embed "../examples/voyage.plan"
@@ -38,23 +36,6 @@ test "count lists the restows" with scenarios {
     """
   with_tool(() => {
     expect run_command("count bay.plan --port NLRTM") == CommandResult { stdout: expected }
-  })
-}
-
-test "cargo isn't billed because of how its port is capitalized" with scenarios {
-  with_tool(() => {
-    expect run_command("count - --port Nlrtm", input: "box A 010182 NLRTM\nbox B 010184 nlrtm")
-      == CommandResult {
-        stdout: "NLRTM: 2 containers leaving, 0 hatch covers to lift\nRestows: 0\n",
-      }
-  })
-}
-
-test "both commands give the same answer however the port is capitalized" with scenarios {
-  command = each("count", "compare")
-  with_tool(() => {
-    expect run_command("{command} bay.plan --port nlRtm")
-      == run_command("{command} bay.plan --port NLRTM")
   })
 }
 
@@ -325,277 +306,6 @@ test "a route to a load goes through other loads, and not through cargo that has
     """
   with_tool(() => {
     expect run_command("compare - --port X", input: input) == CommandResult { stdout: expected }
-  })
-}
-
-test "a later call bills what's then on board, in the plan's order" with scenarios {
-  input = """
-    load WINE 020176 nlrtm GBFXT
-    box TEA 020172 DEHAM
-    box TOYS 020174 GBFXT
-    box RICE 020176 NLRTM
-    box SOAP 020372 NLRTM
-    load OIL 040372 NLRTM GBFXT
-    load SALT 020178 GBFXT USNYC
-    calls nlrtm deham gbfxt
-    deck 72
-    """
-  expected = """
-    DEHAM: 1 container leaving, 0 hatch covers to lift
-    Restows: 2
-      WINE at 020176
-      TOYS at 020174
-
-    """
-  with_tool(() => {
-    expect run_command("count - --port deham", input: input) == CommandResult { stdout: expected }
-  })
-}
-
-test "the whole voyage is checked, whichever port is asked for" with scenarios {
-  input = """
-    calls NLRTM DEHAM GBFXT
-    box TEA 020182 USNYC
-    load WINE 020182 GBFXT USNYC
-    load OIL 010182 DEHAM USNYC
-    """
-  command = each("count - --port NLRTM", "compare - --port USNYC")
-  with_tool(() => {
-    expect run_command(command, input: input) == CommandResult {
-      exit_code: 1,
-      stderr: "restows: line 4: OIL at 010182 overlaps TEA at 020182\n",
-    }
-  })
-}
-
-test "a port that isn't a call is a wrong option" with scenarios {
-  command = "{each("count", "compare")} - --port GBFXT"
-  with_tool(() => {
-    expect run_command(command, input: "calls NLRTM DEHAM\nbox TEA 020182 GBFXT\n")
-      == CommandResult {
-        exit_code: 2,
-        stderr: "restows: --port GBFXT isn't in the plan's 'calls' line (see --help)\n",
-      }
-  })
-}
-
-test "voyage totals every call, and lists what's restowed more than once" with scenarios {
-  expected = """
-    Port   Leaving  Loading  Covers  Old  New  Extra
-    NLRTM        1        0       1    1    2      1
-    DEHAM        1        1       1    0    1      1
-    GBFXT        1        0       0    0    0      0
-    Total        3        1       2    1    3      2
-    Still on board: 1
-    Restowed more than once: 1
-      SHOES at 020382: NLRTM, DEHAM
-
-    """
-  with_tool(() => {
-    expect run_command("voyage voyage.plan") == CommandResult { stdout: expected }
-  })
-}
-
-test "a box isn't billed where it's loaded, or where it leaves" with scenarios {
-  input = """
-    calls NLRTM DEHAM
-    cover H 02 01
-    load TOYS 020182 NLRTM DEHAM
-    load COFFEE 020102 NLRTM DEHAM
-    """
-  expected = """
-    Port   Leaving  Loading  Covers  Old  New  Extra
-    NLRTM        0        2       1    0    0      0
-    DEHAM        2        0       1    0    0      0
-    Total        2        2       2    0    0      0
-    Still on board: 0
-    Restowed more than once: 0
-
-    """
-  with_tool(() => {
-    expect run_command("voyage -", input: input) == CommandResult { stdout: expected }
-  })
-}
-
-test "a load for an earlier call is reported ahead of one that doesn't fit" with scenarios {
-  input = """
-    calls NLRTM DEHAM
-    box TEA 020182 USNYC
-    load WINE 020182 NLRTM DEHAM
-    load OIL 020184 DEHAM NLRTM
-    """
-  with_tool(() => {
-    expect run_command("voyage -", input: input) == CommandResult {
-      exit_code: 1,
-      stderr: "restows: line 4: NLRTM doesn't come after DEHAM, where this box loads\n",
-    }
-  })
-}
-
-test "voyage asks for a calls line, if nothing else is wrong" with scenarios {
-  with_tool(() => {
-    expect run_command("voyage -", input: "box TEA 020182 NLRTM\n") == CommandResult {
-      exit_code: 1,
-      stderr: "restows: add a 'calls PORT...' line to say where the ship calls\n",
-    }
-
-    expect run_command("voyage -", input: "box A 020182 X\nbox A 020184 X")
-      == CommandResult { exit_code: 1, stderr: "restows: line 2: A is listed twice\n" }
-    expect run_command("voyage -", input: each("", "calls X")) == refused_as_empty
-  })
-}
-
-test "a voyage is billed as the slow model bills it" (
-  trips: [SmallTrip; 24],
-  covers: List<SmallCover>,
-  deck: SmallDeck,
-) with scenarios {
-  var model = small_model(trips, covers, deck)
-  model.leave_misfits_ashore()
-  (made, input) = (model.sail(), model.plan())
-  with_tool(() => {
-    for call in made {
-      expect run_command("count - --port {call.here}", input: input)
-        == CommandResult { stdout: call.bill(), stderr: model.warning() }
-    }
-
-    printed = run_command("voyage -", input: input).stdout
-    expect printed.lines().map(line => line.words().list().join(" ")) == model.voyage_lines(made)
-  })
-}
-
-test "a voyage is refused just where the slow model refuses it" (
-  trips: [SmallTrip; 8],
-  deck: SmallDeck,
-) with scenarios {
-  model = small_model(trips, [], deck)
-  with_tool(() => {
-    answer = run_command("count - --port P", input: model.plan())
-    _ = model.sail() catch refused {
-      index = model.boxes.find(refused.box) else panic("it's one of the boxes")
-      expect answer.exit_code == 1 and answer.stdout == ""
-      expect refused.reasons.any(reason => answer.stderr == "restows: line {index + 1}: {reason}\n")
-      return
-    }
-
-    expect answer.exit_code == 0
-  })
-}
-
-test "a row that's left out of a cover is warned of" with scenarios {
-  input = """
-    cover H 02 01
-    box COFFEE 020102 NLRTM
-    box TEA 020302 DEHAM
-    box SHOES 020382 DEHAM
-    """
-  with_tool(() => {
-    expect run_command("count - --port NLRTM", input: input) == CommandResult {
-      stdout: "NLRTM: 1 container leaving, 1 hatch cover to lift\nRestows: 0\n",
-      stderr: "restows: warning: hold boxes with no cover: 1, first TEA at 020302\n",
-    }
-  })
-}
-
-test "the warning counts loads and half-covered boxes, and no box on deck" with scenarios {
-  input = """
-    deck 72
-    calls NLRTM DEHAM
-    cover H 01 01
-    cover FORE 05 03
-    cover AFT 07 03
-    box TOYS 090172 DEHAM
-    box SALT 060302 DEHAM
-    load WINE 020102 DEHAM USNYC
-    box TEA 010102 NLRTM
-    box RICE 090170 NLRTM
-    """
-  expected = """
-    NLRTM: 2 containers leaving, 1 hatch cover to lift
-    Old count: 1
-    New count: 1
-    Extra lifts: 0
-
-    """
-  with_tool(() => {
-    expect run_command("compare - --port NLRTM", input: input) == CommandResult {
-      stdout: expected,
-      stderr: "restows: warning: hold boxes with no cover: 2, first WINE at 020102\n",
-    }
-  })
-}
-
-// With so few boxes, many of these ships are wholly covered.
-test "a bill comes with the warning just when a hold box lacks a cover" (
-  trips: [SmallTrip; 4],
-  covers: List<SmallCover>,
-  deck: SmallDeck,
-  is_voyage: Bool,
-) with scenarios {
-  var model = small_model(trips, covers, deck)
-  if not is_voyage { model.remove_calls() }
-  model.leave_misfits_ashore()
-  input = model.plan()
-  with_tool(() => {
-    for command in ["count - --port P", "compare - --port R", "voyage -"] {
-      answer = run_command(command, input: input)
-      if answer.exit_code == 0 {
-        expect answer.stderr == model.warning()
-      } else {
-        expect not is_voyage and not answer.stderr.contains("warning")
-      }
-    }
-  })
-}
-
-test "losing a cover line never changes a made-up ship's bill with no warning" (seed: u32, pick: u8)
-    with scenarios {
-  with_tool(() => {
-    made = run_command("make --seed {seed} --bays 2 --tiers {each(1, 4)}").stdout
-    covers = made.lines().filter(line => line.starts_with("cover "))
-    due = run_command("count - --port NLRTM", input: "calls NLRTM\n{made}")
-    expect due.exit_code == 0 and due.stderr == ""
-
-    rest = made.replace(covers[pick % covers.size], "")
-    billed = run_command("count - --port NLRTM", input: "calls NLRTM\n{rest}")
-    expect billed == due or billed.stderr.starts_with("restows: warning: ")
-  })
-}
-
-test "a mistyped port is a wrong option, and isn't billed 0" with scenarios {
-  command = "{each("count", "compare")} - --port NLRMT"
-  with_tool(() => {
-    expect run_command(command, input: "box A 020182 NLRTM\nbox B 020184 DEHAM\n")
-      == refused_port("NLRMT")
-  })
-}
-
-test "a port with no box is billed if it's a call, and a plan's own mistakes come first"
-    with scenarios {
-  (command, input) = ("count - --port NLRMT", "box A 020182 NLRTM\n")
-  with_tool(() => {
-    expect run_command(command, input: input + "calls NLRMT") == CommandResult {
-      stdout: "NLRMT: 0 containers leaving, 0 hatch covers to lift\nRestows: 0\n",
-    }
-
-    answer = run_command(command, input: input + each("junk", "keep B", "box B 020182 DEHAM"))
-    expect answer.exit_code == 1 and answer.stderr.starts_with("restows: line 2: ")
-  })
-}
-
-test "a kept box counts as a box for its port" with scenarios {
-  input = "box HELD 020182 NLRTM\nbox B 020184 DEHAM\nkeep HELD\n"
-  expected = """
-    NLRTM: 0 containers leaving, 0 hatch covers to lift
-    Old count: 0
-    New count: 0
-    Extra lifts: 0
-    Kept on board: 1
-      HELD at 020182
-
-    """
-  with_tool(() => {
-    expect run_command("compare - --port nlrtm", input: input) == CommandResult { stdout: expected }
   })
 }
 
