@@ -1,6 +1,11 @@
 import ./position { Position }
 import ./small_ships { SmallBox, SmallCover, SmallDeck, parse_ship, small_ship }
 
+fn refusal(plan: Str) -> BadLine? {
+  _ = parse(plan) catch BadLine(bad) { return bad }
+  none
+}
+
 test "a plan has covers and boxes, among comments and blank lines" {
   parsed =
     parse_ship("\u{feff}# Bay 2\r\ncover h1 01-03 02,00\r\n\r\n\tbox  a1 0020082 nlrtm # reefer")
@@ -54,12 +59,7 @@ test "a mistake is reported with its line" {
     ("keep A # Bay 1\rkeep B", "lines have to end with LF or CR LF"),
     ("keep on", "ON isn't a box or a load, so it can't be kept"),
   )
-  _ = parse("box A 010182 ON\n\n{line}") catch e {
-    expect e is BadLine(bad) and bad == BadLine { number: 3, reason }
-    return
-  }
-
-  expect false
+  expect refusal("box A 010182 ON\n\n{line}") == BadLine { number: 3, reason }
 }
 
 expect parse("box A 020182 ON\nbox B 040184 ON") fails BadLine {
@@ -216,12 +216,7 @@ test "a mistake in a voyage is reported with its line" {
     ("load B 040184 X ON", "B at 040184 and A at 020182 are long boxes that don't line up"),
     ("box B 030182 ON", "B at 030182 overlaps A at 020182"),
   )
-  _ = parse("calls X Y\nbox A 020182 Y\n{line}") catch e {
-    expect e is BadLine(bad) and bad == BadLine { number: 3, reason }
-    return
-  }
-
-  expect false
+  expect refusal("calls X Y\nbox A 020182 Y\n{line}") == BadLine { number: 3, reason }
 }
 
 test "a load at a tier from 50 to 79 needs a deck line too" {
@@ -242,12 +237,7 @@ test "mistakes come in the order of deck, calls, other lines, and loads that don
     "deck 0",
   ]
   (size, number) = each((8, 8), (7, 7), (6, 5), (4, 3))
-  _ = parse(lines[..size].join("\n")) catch e {
-    expect e is BadLine(bad) and bad.number == number
-    return
-  }
-
-  expect false
+  expect refusal(lines[..size].join("\n"))?.number == number
 }
 
 test "keep lines may come anywhere, in capitals or not, and more than once" {
@@ -290,11 +280,6 @@ expect parse("calls X Y\nkeep A\nload A 010182 Y {each("X", "Y")}") fails BadLin
 test "a kept box reads back as it was written" {
   written = parse_ship("keep B\nbox A 010182 X\nbox B 010184 X")
   expect parse_ship(format(written)).containers == written.containers
-}
-
-fn refusal(plan: Str) -> BadLine? {
-  _ = parse(plan) catch BadLine(bad) { return bad }
-  none
 }
 
 test "a refusal names a keep line just when the plan would be accepted without it" {

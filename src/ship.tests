@@ -1,6 +1,4 @@
-fn box(id: Name, bay: Bay, tier: Tier) -> Container {
-  Container { id, position: Position { bay, row: 1, tier }, destination: "ON" }
-}
+import ./samples { box }
 
 expect read_name("nlRtm") == "NLRTM"
 expect read_name("") is none

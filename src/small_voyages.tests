@@ -1,7 +1,7 @@
 // Generated voyages for tests, on ships like those of small_ships.tests.
-import ./calls { Calls }
 import ./manifest { Manifest }
 import ./position { Position }
+import ./samples { calls_at }
 import ./ship { Container, Name }
 import ./small_ships { SmallBay, SmallCover, SmallDeck, SmallLevel, SmallRow, small_ship }
 import ./voyage { Voyage }
@@ -34,10 +34,7 @@ pub fn SmallTrip.container(self, index: Size, deck: SmallDeck) -> Container {
 
 // A box that doesn't fit with those before it is left ashore.
 pub fn small_voyage(trips: [SmallTrip], covers: [SmallCover], deck: SmallDeck) -> Voyage {
-  var calls = Calls()
-  for name in small_calls { calls.add(name) }
-
-  var manifest = Manifest(deck, calls)
+  var manifest = Manifest(deck, calls_at(small_calls))
   for cover in small_ship([], covers, deck).covers { manifest.add_cover(cover) }
 
   var voyage = Voyage(manifest)

@@ -1,7 +1,6 @@
 // A manifest whose loads all fit, and the ship on each of its legs.
 import ./calls { Calls }
 import ./manifest { Manifest }
-import ./position { Tier }
 import ./ship { Conflict, Container, Name, Ship, clash, has_distinct_ids }
 
 pub type Voyage { pub readonly manifest: Manifest }
