@@ -88,7 +88,7 @@ fn expect_old_rule(ship: Ship) {
   expect both_counts(Call(ship, "HERE")).old_count == straight_above.size
 }
 
-test "both agree on deck stacks of equal-length boxes when no hatch needs opening" (
+test "both counts agree on deck stacks of equal-length boxes when no hatch needs opening" (
   boxes: List<SmallBox>,
   covers: List<SmallCover>,
   deck: SmallDeck,
@@ -103,7 +103,7 @@ test "both agree on deck stacks of equal-length boxes when no hatch needs openin
     == count.lifts(ship, :unloading("HERE")).restows.map(container => container.id)
 }
 
-test "both agree on a plain stack, while its neighbors mix lengths and open a hatch" {
+test "both counts agree on a plain stack, while its neighbors mix lengths and open a hatch" {
   ship = parse_ship("""
     cover SHUT 02 01,03
     box HOLD 010102 ON

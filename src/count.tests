@@ -57,7 +57,7 @@ test "a stack across two covers comes off for either, without opening the other"
   ) == "MID"
 }
 
-test "the last bay, row and tiers" {
+test "a cover carries its stacks in the last bays, rows and tiers" {
   expect billed(
     "deck 80; cover H 998 98,99; box X 9999979 HERE; box A 9979880 ON; box B 9989999 ON"
   ) == "A B"

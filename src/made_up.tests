@@ -16,7 +16,7 @@ test "the counts agree on a plain ship" (seed: u32) {
   expect compared.bill.covers.is_empty() and compared.extra.is_empty()
 }
 
-test "other ships have extra lifts, in the hold and on deck" {
+test "ships that aren't plain have extra lifts, in the hold and on deck" {
   var extra = List<Container>()
   for seed in 0..20 {
     extra.append(both_counts(Call(make_ship(feeder, seed), first_port)).extra)
@@ -36,7 +36,7 @@ test "a made-up ship could be stowed" (seed: u32, tiers: Tiers, is_plain: Bool) 
   expect_stowable(Design { ..feeder, tiers, is_plain }, seed)
 }
 
-test "so could the smallest, longest and widest" {
+test "the smallest, longest and widest made-up ships could be stowed" {
   (bays, rows) = each((1, 1), (250, 1), (1, 98), (1, 99))
   expect_stowable(Design { bays, rows, tiers: each(1, 9), is_plain: false }, 1)
 }

@@ -134,7 +134,12 @@ test "a plan reads back as it was written" (
   expect parsed.containers == written.containers and parsed.covers == written.covers
 }
 
-test "so does a cover in any bays and rows" (a: Bay, b: Bay, row: Row, others: List<Row>) {
+test "a cover in any bays and rows reads back as it was written" (
+  a: Bay,
+  b: Bay,
+  row: Row,
+  others: List<Row>,
+) {
   var written = Ship(80)
   written.add_cover(Cover {
     name: "H_1-A",
@@ -219,7 +224,7 @@ test "a mistake in a voyage is reported with its line" {
   expect refusal("calls X Y\nbox A 020182 Y\n{line}") == BadLine { number: 3, reason }
 }
 
-test "a load at a tier from 50 to 79 needs a deck line too" {
+test "a load at a tier from 50 to 79 needs a deck line" {
   plan = "calls X\nload A 0101{each(50, 79)} X ON"
   expect parse(plan) fails BadLine { number: 2, .. }
   expect parse("{plan}\ndeck 80") is :voyage(_)
@@ -264,7 +269,7 @@ test "the first keep line that names no box is reported after the other lines' m
   expect parse("{plan}\n{each("junk", "keep", "box B 010182 X")}") fails BadLine { number: 8, .. }
 }
 
-test "it's reported ahead of a load that doesn't fit, and of an empty plan" {
+test "a keep line for no box is reported ahead of a load that doesn't fit, and of an empty plan" {
   plan = "calls X Y\nbox A 010182 X\nload B 010182 X Y\nkeep A"
   expect parse(plan) fails BadLine {
     number: 3,

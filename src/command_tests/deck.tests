@@ -140,7 +140,7 @@ test "wherever a plan says that its deck begins, only the printed positions chan
 type LowDeck = Int where 50 <= it <= 80
 type LowHoldTop = Int where 3 <= it <= 49
 
-test "a plan that doesn't say is billed rightly, or refused at the first box that's in doubt" (
+test "a plan with no deck line is billed rightly, or refused at the first box that's in doubt" (
   boxes: [SmallBox; 16],
   covers: List<SmallCover>,
   deck: LowDeck,

@@ -238,7 +238,8 @@ test "a load that doesn't fit is told which line keeps the box in its way" with 
   })
 }
 
-test "so is a long load that doesn't line up, by the box's first keep line" with scenarios {
+test "a long load that doesn't line up with a kept box is told that box's first keep line"
+    with scenarios {
   input = "calls A B C\nkeep held\nbox HELD 020182 A\nload W 040184 B C\nkeep HELD\n"
   with_tool(() => {
     expect run_command("voyage -", input: input) == CommandResult {

@@ -11,7 +11,7 @@ test "cargo isn't billed because of how its port is capitalized" with scenarios 
   })
 }
 
-test "both commands give the same answer however the port is capitalized" with scenarios {
+test "count and compare each give the same answer however the port is capitalized" with scenarios {
   command = each("count", "compare")
   with_tool(() => {
     expect run_command("{command} bay.plan --port nlRtm")
