@@ -109,6 +109,19 @@ expect parse("deck 72\nbox A 020172 ON\nbox A 020174 ON\ndeck 72") fails BadLine
 // A break in its comment leaves the deck known, so that mistake waits its turn.
 expect parse("junk\ndeck 72 # Bay 1\rbox A 010182 ON") fails BadLine { number: 1, .. }
 
+test "a stray line break is its line's first mistake, apart from a repeat or a bad deck tier" {
+  (lines, reason) = each(
+    ("junk\ndeck 72 74 # a\rb", "lines have to end with LF or CR LF"),
+    ("junk\ncalls # a\rb", "lines have to end with LF or CR LF"),
+    ("junk\ncalls X X # a\rb", "lines have to end with LF or CR LF"),
+    ("\njunk # a\rb", "lines have to end with LF or CR LF"),
+    ("junk\ndeck 0 # a\rb", "'0' isn't a tier from 01 to 99"),
+    ("deck 72\ndeck 72 74 # a\rb", "a plan may only have one 'deck' line"),
+    ("calls X\ncalls X # a\rb", "a plan may only have one 'calls' line"),
+  )
+  expect refusal(lines) == BadLine { number: 2, reason }
+}
+
 test "a deck line says which of the long boxes before it have to line up" {
   expect parse("box A 020172 ON\nbox B 040182 ON\ndeck 72") fails BadLine {
     number: 2,

@@ -26,6 +26,28 @@ test "a plan whose lines end with CR alone isn't taken for an empty ship" with s
   })
 }
 
+test "a line break in a calls line is reported ahead of one in a good deck line" with scenarios {
+  input = "junk\ndeck 72 # Bay 2\rbox A 020172 X\ncalls X Y # Bay 6\rbox B 060172 X\n"
+  with_tool(() => {
+    expect run_command("voyage -", input: input) == CommandResult {
+      exit_code: 1,
+      stderr: "restows: line 3: lines have to end with LF or CR LF\n",
+    }
+  })
+}
+
+test "a load whose id is taken is refused for that, unless there's no calls line" with scenarios {
+  input = "box A 020182 X\nload A 020184 X Y\n"
+  with_tool(() => {
+    expect run_command("count - --port P", input: input + "calls P\n")
+      == CommandResult { exit_code: 1, stderr: "restows: line 2: A is listed twice\n" }
+    expect run_command("count - --port X", input: input) == CommandResult {
+      exit_code: 1,
+      stderr: "restows: line 2: X isn't in a 'calls' line, so nothing can load there\n",
+    }
+  })
+}
+
 test "tier 100 is told where tiers stop" with scenarios {
   input = "box A 020198 NLRTM\nbox B 0201100 DEHAM\n"
   with_tool(() => {

@@ -2,6 +2,26 @@
 import server/scenarios { CommandResult, run_command }
 import /src/main { with_tool }
 
+test "make prints the covers, and then each stack from the bottom" with scenarios {
+  expected = """
+    cover H1 02-02 02,01
+    box C0001 020202 FRLEH
+    box C0002 020204 FRLEH
+    box C0003 010282 DEHAM
+    box C0004 030282 DEHAM
+    box C0005 020284 DEHAM
+    box C0006 020102 FRLEH
+    box C0007 020104 FRLEH
+    box C0008 010182 DEHAM
+    box C0009 030182 DEHAM
+
+    """
+  with_tool(() => {
+    expect run_command("make --seed 5 --bays 1 --rows 2 --tiers 2")
+      == CommandResult { stdout: expected }
+  })
+}
+
 test "a made-up plan can be compared" with scenarios {
   with_tool(() => {
     made = run_command("make --plain --seed 3")

@@ -1,5 +1,5 @@
 // How `compare` traces each extra lift.
-import server/scenarios { CommandResult, run_command }
+import server/scenarios { CommandResult, run_command, write_file }
 import /src/main { with_tool }
 
 test "compare traces each extra lift" with scenarios {
@@ -54,6 +54,28 @@ test "a long list of cargo is cut short, except with --all" with scenarios {
     expect run_command("compare - --port X", input: input).stdout.ends_with("{start} and 1 more\n")
     expect run_command("compare - --port X --all", input: input).stdout
       .ends_with("{start}, D at 030184\n")
+  })
+}
+
+test "each line of a trace is cut short by itself, also where it goes through a cover"
+    with scenarios {
+  plan = "\u{feff}# Bay 2\r\ncover H 02 01,03\r\nbox A 010102 X\r\nbox B 030102 X\r\n"
+    + "box C 010104 X\r\nbox D 030104 X\r\nbox LONG 020106 ON\r\nbox DECK 020382 ON\r\n"
+  (option, ending) = each(("", " and 1 more"), (" --all", ", D at 030104"))
+  expected = """
+    X: 4 containers leaving, 1 hatch cover to lift
+    Old count: 0
+    New count: 2
+    Extra lifts: 2
+      LONG at 020106
+        is over A at 010102, C at 010104, B at 030102{ending}
+      DECK at 020382
+        is over cover H, which is over A at 010102, C at 010104, B at 030102{ending}
+
+    """
+  with_tool(() => {
+    write_file("ship.plan", plan)
+    expect run_command("compare ship.plan --port X{option}") == CommandResult { stdout: expected }
   })
 }
 
