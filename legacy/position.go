@@ -11,7 +11,7 @@ type Position struct {
 	Bay int
 	// Row counts outward from 00 on the center line, odd to starboard.
 	Row int
-	// Tier counts upward. The deck begins at 80.
+	// Tier counts upward, and doesn't say whether a box is in the hold or on deck.
 	Tier int
 }
 

@@ -5,11 +5,14 @@ import ./position { Bay, Position, Row, Tier, usual_deck }
 import ./ship { Container, Cover, Name, Ship }
 
 pub const first_port: Str = "NLRTM"
-const voyage: List<Name> = [first_port, "DEHAM", "GBFXT", "BEANR", "FRLEH"]
+const ports: List<Name> = [first_port, "DEHAM", "GBFXT", "BEANR", "FRLEH"]
+
+// Boxes are at even tiers, and a stack's first is 2 above its floor. So a deck stack starts at 82,
+// though `usual_deck` counts every tier from 80 as on deck.
+const hold_stack_bottom = 2
+const deck_stack_bottom = 82
 
 const rows_per_cover = 4
-const lowest_hold_tier = 2
-const lowest_deck_tier = 82
 const chance_of_short_boxes = 0.4
 const chance_of_any_port = 0.04
 
@@ -21,24 +24,24 @@ pub type Tiers = Int where 1 <= it <= 9
 // A plain ship has no stack of mixed lengths, and nothing in its holds for the first port.
 pub data Design { bays: LongBays, rows: Rows, tiers: Tiers, is_plain: Bool }
 
-type Loader { design: Design, rng: Rng, ship: Ship }
+type Stower { design: Design, rng: Rng, ship: Ship }
 
 // A stack is planned to run from the farthest port at its bottom to the nearest at its top. Both
-// are indexes into `voyage`.
-data Stack { bay: Bay, row: Row, lowest_tier: Tier, nearest: Int, farthest: Int }
+// are indexes into `ports`.
+data Stack { bay: Bay, row: Row, bottom: Tier, nearest: Int, farthest: Int }
 
 pub fn make_ship(design: Design, seed: Int) -> Ship {
-  var loader = Loader { design, rng: random.new(seed), ship: Ship(usual_deck) }
+  var stower = Stower { design, rng: random.new(seed), ship: Ship(usual_deck) }
   rows = port_to_starboard(design.rows)
   for index in 0..design.bays {
     for block in rows.chunks(rows_per_cover) {
-      loader.load_block(4 * index + 2, block) catch _ {
+      stower.stow_block(4 * index + 2, block) catch _ {
         panic("each box has its own name and place")
       }
     }
   }
 
-  loader.ship
+  stower.ship
 }
 
 // There's only a row 00 if the number of rows is odd.
@@ -51,31 +54,25 @@ fn port_to_starboard(count: Rows) -> List<Row> {
 }
 
 // Adds a cover, with the stacks under it and on it.
-fn Loader.load_block(edit self, bay: Bay, rows: [Row]) {
+fn Stower.stow_block(edit self, bay: Bay, rows: [Row]) {
   @ship.add_cover(Cover { name: "H{@ship.covers.size + 1}", first_bay: bay, last_bay: bay, rows })
 
-  last = voyage.size - 1
-  at_cover = @rng.between(@nearest_allowed(lowest_hold_tier), last)
+  last = ports.size - 1
+  at_cover = @rng.between(@nearest_allowed(hold_stack_bottom), last)
   for row in rows {
-    @load_stack(Stack {
-      bay,
-      row,
-      lowest_tier: lowest_hold_tier,
-      nearest: at_cover,
-      farthest: last,
-    })
+    @stow_stack(Stack { bay, row, bottom: hold_stack_bottom, nearest: at_cover, farthest: last })
 
-    @load_stack(Stack { bay, row, lowest_tier: lowest_deck_tier, nearest: 0, farthest: at_cover })
+    @stow_stack(Stack { bay, row, bottom: deck_stack_bottom, nearest: 0, farthest: at_cover })
   }
 }
 
-fn Loader.nearest_allowed(self, tier: Tier) -> Int {
-  if @design.is_plain and tier < lowest_deck_tier { 1 } else { 0 }
+fn Stower.nearest_allowed(self, tier: Tier) -> Int {
+  if @design.is_plain and tier < deck_stack_bottom { 1 } else { 0 }
 }
 
 // Short boxes go at the bottom, in pairs, since a long box has no corners in its middle to hold
 // one.
-fn Loader.load_stack(edit self, stack: Stack) {
+fn Stower.stow_stack(edit self, stack: Stack) {
   height = @rng.between(@design.tiers / 2, @design.tiers)
   var short_tiers = 0
   if @rng.chance(chance_of_short_boxes) {
@@ -85,24 +82,24 @@ fn Loader.load_stack(edit self, stack: Stack) {
   var planned = stack.farthest
   for level in 0..height {
     planned = @rng.between(max(planned - 1, stack.nearest), planned)
-    place = Position { bay: stack.bay, row: stack.row, tier: stack.lowest_tier + 2 * level }
+    place = Position { bay: stack.bay, row: stack.row, tier: stack.bottom + 2 * level }
     if level < short_tiers {
-      @load_box(Position { ..place, bay: stack.bay - 1 }, planned)
-      @load_box(Position { ..place, bay: stack.bay + 1 }, planned)
+      @stow_box(Position { ..place, bay: stack.bay - 1 }, planned)
+      @stow_box(Position { ..place, bay: stack.bay + 1 }, planned)
     } else {
-      @load_box(place, planned)
+      @stow_box(place, planned)
     }
   }
 }
 
-fn Loader.load_box(edit self, place: Position, planned: Int) {
+fn Stower.stow_box(edit self, place: Position, planned: Int) {
   var call = planned
   if @rng.chance(chance_of_any_port) {
-    call = @rng.between(@nearest_allowed(place.tier), voyage.size - 1)
+    call = @rng.between(@nearest_allowed(place.tier), ports.size - 1)
   }
 
   id = "C{(@ship.containers.size + 1).zero_pad(4)}"
 
   // allow(slow-guard): an id has only a few characters.
-  @ship.add_container(Container { id, position: place, destination: voyage[call] })
+  @ship.add_container(Container { id, position: place, destination: ports[call] })
 }

@@ -41,7 +41,7 @@ test "the smallest, longest and widest made-up ships could be stowed" {
   expect_stowable(Design { bays, rows, tiers: each(1, 9), is_plain: false }, 1)
 }
 
-// This uses none of the loader's constants or helpers, so that it can't share their mistakes.
+// This uses none of the stower's constants or helpers, so that it can't share their mistakes.
 fn expect_stowable(design: Design, seed: Int) {
   made = make_ship(design, seed)
   hatches = expect_covered_once(made, design)

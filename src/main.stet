@@ -141,7 +141,7 @@ fn bill_voyage(parsed: Plan) -> Text {
   }
 
   still_on_board = voyage.containers_on(last_leg).size
-  report.voyage(tallies, still_on_board, log.repeats(voyage.manifest.containers))
+  report.voyage(tallies, still_on_board, log.repeats(voyage.manifest.boxes_and_loads))
 }
 
 fn run(command: Command) {

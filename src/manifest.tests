@@ -13,8 +13,8 @@ test "loads are listed among the boxes, but take no place on the ship as it arri
   manifest.add_container(box("LAST", from: "HERE"))
   expect manifest.add_container(box("SECOND")) fails Conflict.same_place(_, _)
   expect manifest.add_container(box("LOST", from: "FAR")) fails RouteMistake.not_a_call("FAR")
-  expect manifest.containers.map(container => container.id) == ["FIRST", "BOX", "LAST"]
-  expect manifest.ship.containers == [box("BOX")]
+  expect manifest.boxes_and_loads.map(container => container.id) == ["FIRST", "BOX", "LAST"]
+  expect manifest.arriving.containers == [box("BOX")]
 }
 
 test "boxes, loads and covers share one set of names" {

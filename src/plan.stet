@@ -47,7 +47,8 @@ pub fn parse(plan: Str) -> Plan {
   claim if succeeds {
     match result {
       :ship(on_board) => on_board.containers.size + on_board.covers.size > 0
-      :voyage(voyage) => voyage.manifest.containers.size + voyage.manifest.ship.covers.size > 0
+      :voyage(voyage) =>
+        voyage.manifest.boxes_and_loads.size + voyage.manifest.arriving.covers.size > 0
     }
   }
 
@@ -73,7 +74,7 @@ fn Plan.is_empty(self) -> Bool {
   match self {
     :ship(on_board) => on_board.containers.is_empty() and on_board.covers.is_empty()
     :voyage(voyage) =>
-      voyage.manifest.containers.is_empty() and voyage.manifest.ship.covers.is_empty()
+      voyage.manifest.boxes_and_loads.is_empty() and voyage.manifest.arriving.covers.is_empty()
   }
 }
 
@@ -82,8 +83,8 @@ pub fn Plan.uncovered(self) -> List<Container> {
   claim result == match self {
     :ship(on_board) =>
       on_board.containers.filter(box => lacks_cover(box, on_board.covers, on_board.deck))
-    :voyage(voyage) => voyage.manifest.containers.filter(box => {
-      lacks_cover(box, voyage.manifest.ship.covers, voyage.manifest.ship.deck)
+    :voyage(voyage) => voyage.manifest.boxes_and_loads.filter(box => {
+      lacks_cover(box, voyage.manifest.arriving.covers, voyage.manifest.arriving.deck)
     })
   }
 
@@ -91,7 +92,9 @@ pub fn Plan.uncovered(self) -> List<Container> {
     :ship(on_board) => open_holds.uncovered(on_board.containers, on_board.covers, on_board.deck)
     :voyage(voyage) => {
       manifest = voyage.manifest
-      open_holds.uncovered(manifest.containers, manifest.ship.covers, manifest.ship.deck)
+      open_holds.uncovered(
+        manifest.boxes_and_loads, manifest.arriving.covers, manifest.arriving.deck,
+      )
     }
   }
 }
@@ -122,7 +125,7 @@ fn read_voyage(lines: [Str], deck: Tier?, keeps: KeepLines, take calls: Calls) -
     none => {}
   })
 
-  check_keeps(keeps, manifest.containers)
+  check_keeps(keeps, manifest.boxes_and_loads)
   Voyage(manifest) catch misfit {
     number = load_lines.get(misfit.load) else panic("each load has a line")
     var reason = "{misfit.conflict}"

@@ -177,7 +177,7 @@ pub fn Ship.add_container(edit self, take container: Container) {
       or any other in old @containers { clash(container.position, other.position, @deck) })
 
   if @names.has(container.id) { fail Conflict.repeated(container.id) }
-  if @misfit(container) is some(conflict) { fail conflict }
+  if @find_clash(container) is some(conflict) { fail conflict }
 
   place = container.position
   occupy(edit @occupants, place, @containers.size)
@@ -218,7 +218,7 @@ fn index_long_box(
   for column in place.columns() { long_boxes[(column, place.is_on_deck(deck))] = index }
 }
 
-fn Ship.misfit(self, container: Container) -> Conflict? {
+fn Ship.find_clash(self, container: Container) -> Conflict? {
   claim (result is none)
     == every other in @containers { not clash(container.position, other.position, @deck) }
 

@@ -11,10 +11,10 @@ pub data Misfit { load: Name, conflict: Conflict, kept: Name? }
 
 // No two boxes that are on board on that leg clash.
 spec fn fits_on(manifest: Manifest, leg: Size) -> Bool {
-  every a in manifest.containers {
-    every b in manifest.containers {
+  every a in manifest.boxes_and_loads {
+    every b in manifest.boxes_and_loads {
       if a != b and manifest.calls.is_aboard(a, leg) and manifest.calls.is_aboard(b, leg) {
-        not clash(a.position, b.position, manifest.ship.deck)
+        not clash(a.position, b.position, manifest.arriving.deck)
       }
     }
   }
@@ -42,21 +42,24 @@ fn check_loads(manifest: Manifest, index: Size) {
   claim succeeds == fits_on(manifest, index + 1)
 
   calls = manifest.calls
-  loads = manifest.containers.filter(container => container.origin == calls.ports[index])
+  loads = manifest.boxes_and_loads.filter(container => container.origin == calls.ports[index])
   if loads.is_empty() { return }
 
-  staying = manifest.containers.filter(container => {
+  staying = manifest.boxes_and_loads.filter(container => {
     calls.is_aboard(container, index) and calls.is_aboard(container, index + 1)
   })
 
   var on_board = stow(manifest, staying, index)
   for at, load in loads {
     invariant on_board.containers == staying + loads[..at]
-    invariant on_board.covers == manifest.ship.covers and on_board.deck == manifest.ship.deck
+    invariant on_board.covers == manifest.arriving.covers
+      and on_board.deck == manifest.arriving.deck
 
-    prove manifest.containers.has(load) and calls.is_aboard(load, index + 1)
+    prove manifest.boxes_and_loads.has(load) and calls.is_aboard(load, index + 1)
     prove every other in on_board.containers {
-      other.id != load.id and manifest.containers.has(other) and calls.is_aboard(other, index + 1)
+      other.id != load.id
+        and manifest.boxes_and_loads.has(other)
+        and calls.is_aboard(other, index + 1)
     }
 
     on_board.add_container(load) catch conflict {
@@ -86,28 +89,28 @@ pub fn Voyage.ship_on(self, leg: Size) -> Ship {
 }
 
 pub spec fn Voyage.has_on_leg(self, on_board: Ship, leg: Size) -> Bool {
-  on_board.deck == @manifest.ship.deck
-    and on_board.covers == @manifest.ship.covers
+  on_board.deck == @manifest.arriving.deck
+    and on_board.covers == @manifest.arriving.covers
     and on_board.containers
-      == @manifest.containers.filter(container => @manifest.calls.is_aboard(container, leg))
+      == @manifest.boxes_and_loads.filter(container => @manifest.calls.is_aboard(container, leg))
 }
 
 pub fn Voyage.containers_on(self, leg: Size) -> List<Container> {
-  @manifest.containers.filter(container => @manifest.calls.is_aboard(container, leg))
+  @manifest.boxes_and_loads.filter(container => @manifest.calls.is_aboard(container, leg))
 }
 
 fn stow(manifest: Manifest, containers: [Container], leg: Size) -> Ship {
   proved require fits_on(manifest, leg), has_distinct_ids(containers)
   proved require every container in containers {
-    manifest.containers.has(container) and manifest.calls.is_aboard(container, leg)
+    manifest.boxes_and_loads.has(container) and manifest.calls.is_aboard(container, leg)
   }
 
   claim never panics
-  claim result.deck == manifest.ship.deck and result.covers == manifest.ship.covers
+  claim result.deck == manifest.arriving.deck and result.covers == manifest.arriving.covers
   claim result.containers == containers
 
-  var on_board = Ship(manifest.ship.deck)
-  for cover in manifest.ship.covers {
+  var on_board = Ship(manifest.arriving.deck)
+  for cover in manifest.arriving.covers {
     on_board.add_cover(cover) catch _ { panic("a manifest has no name twice") }
   }
 
