@@ -4,10 +4,11 @@ import system
 import ./call { Call }
 import ./compare
 import ./made_up { Design }
-import ./plan { Plan }
+import ./plan
 import ./repeats { RestowLog }
 import ./report
 import ./ship { Name }
+import ./voyage { Voyage }
 
 // Counts the containers that have to be lifted aside to unload and load a ship.
 type Command =
@@ -57,50 +58,46 @@ type PortName = Text where ship.read_name(it) is not none, "may only have letter
 
 fn CallOptions.port_name(self) -> Name { ship.read_name(@here) else panic("a PortName is a name") }
 
-fn CallOptions.call_in(self, take parsed: Plan) -> Call {
-  claim succeeds == can_be_meant(@port_name(), parsed)
+fn CallOptions.call_in(self, take voyage: Voyage) -> Call {
+  claim succeeds == can_be_meant(@port_name(), voyage)
   claim if succeeds { result.here == @port_name() }
 
   here = @port_name()
-  match take parsed {
-    :ship(on_board) => {
-      boxes = on_board.containers
-      if not boxes.is_empty() and boxes.all(box => box.destination != here) {
-        fail cli.invalid(
-          "restows",
-          "no box is for --port {here}, so add a 'calls PORT...' line if it's really meant",
-        )
-      }
-
-      Call(on_board, here)
-    }
-    :voyage(voyage) => {
-      index = voyage.manifest.calls.find(here)
-        else fail cli.invalid("restows", "--port {here} isn't in the plan's 'calls' line")
-      Call.of_voyage(voyage, index)
-    }
+  if not voyage.manifest.calls.ports.is_empty() {
+    index = voyage.manifest.calls.find(here)
+      else fail cli.invalid("restows", "--port {here} isn't in the plan's 'calls' line")
+    return Call.of_voyage(voyage, index)
   }
+
+  boxes = voyage.manifest.arriving.containers
+  if not boxes.is_empty() and boxes.all(box => box.destination != here) {
+    fail cli.invalid(
+      "restows",
+      "no box is for --port {here}, so add a 'calls PORT...' line if it's really meant",
+    )
+  }
+
+  Call(voyage.into_arriving(), here)
 }
 
 // A port that the plan gives no reason to call at is likely to be mistyped.
-spec fn can_be_meant(here: Name, parsed: Plan) -> Bool {
-  match parsed {
-    :ship(on_board) => on_board.containers.size == 0
-      or any box in on_board.containers { box.destination == here }
-    :voyage(voyage) => voyage.manifest.calls.ports.has(here)
-  }
+spec fn can_be_meant(here: Name, voyage: Voyage) -> Bool {
+  if voyage.manifest.calls.ports.size > 0 { return voyage.manifest.calls.ports.has(here) }
+
+  boxes = voyage.manifest.boxes_and_loads
+  boxes.size == 0 or any box in boxes { box.destination == here }
 }
 
-fn read_plan(file: cli.FileOrDash) -> Plan {
+fn read_plan(file: cli.FileOrDash) -> Voyage {
   // A stray byte does no harm in a comment, and anywhere else its line is refused.
   plan.parse(io.reader_or_stdin(file.path()).read_all().utf8_lossy())
 }
 
 // Each command that bills a plan does it through this, so that none can leave out the warning.
-fn print_bill<E>(file: cli.FileOrDash, bill_for: fn(take Plan) -> Text fails E) {
-  parsed = read_plan(file)
-  warning = report.warning(parsed.uncovered())
-  io.write_stdout(bill_for(parsed))
+fn print_bill<E>(file: cli.FileOrDash, bill_for: fn(take Voyage) -> Text fails E) {
+  voyage = read_plan(file)
+  warning = report.warning(voyage.manifest.uncovered())
+  io.write_stdout(bill_for(voyage))
   if warning is some(line) { io.print_error("restows: {line}") }
 }
 
@@ -128,9 +125,9 @@ fn run_trial(trial: Trial, yard: Shipyard, detail: Detail) {
   io.write_stdout(report.trial(tallies))
 }
 
-fn bill_voyage(parsed: Plan) -> Text {
-  :voyage(voyage) = parsed else fail NoCalls {}
+fn bill_voyage(voyage: Voyage) -> Text {
   last_leg = voyage.manifest.calls.ports.size
+  if last_leg == 0 { fail NoCalls {} }
 
   var tallies = List<report.Tally>(), log = RestowLog()
   for index in 0..last_leg {
@@ -147,22 +144,24 @@ fn bill_voyage(parsed: Plan) -> Text {
 fn run(command: Command) {
   // A bill comes with the warning exactly when a hold box lacks a cover.
   claim if succeeds {
-    every read_plan(_) returned parsed { (io.print_error called) == (parsed.uncovered().size > 0) }
+    every read_plan(_) returned voyage {
+      (io.print_error called) == (voyage.manifest.uncovered().size > 0)
+    }
   }
 
   claim if fails { io.print_error never called }
 
   match command {
-    :count(options) => print_bill(options.plan, parsed => {
-      call = options.call_in(parsed)
+    :count(options) => print_bill(options.plan, voyage => {
+      call = options.call_in(voyage)
       report.restows(call.bill(), call.here) + report.kept(call.kept())
     })
-    :compare(options, detail) => print_bill(options.plan, parsed => {
-      call = options.call_in(parsed)
+    :compare(options, detail) => print_bill(options.plan, voyage => {
+      call = options.call_in(voyage)
       traced = report.comparison(compare.both_counts(call), call.here, detail.names_all)
       traced + report.kept(call.kept())
     })
-    :voyage(options) => print_bill(options.plan, parsed => bill_voyage(parsed))
+    :voyage(options) => print_bill(options.plan, voyage => bill_voyage(voyage))
     :make(yard) => io.write_stdout(plan.format(made_up.make_ship(yard.design(), yard.seed)))
     :trial(trial, yard, detail) => run_trial(trial, yard, detail)
   }

@@ -1,15 +1,15 @@
-// All that a voyage's plan lists. Whether a load fits depends on lines that may come after it, so
+// All that a plan lists. Whether a load fits depends on lines that may come after it, so
 // that's left to voyage.stet.
 import ./calls { Calls }
+import ./open_holds { lacks_cover }
 import ./position { Tier }
 import ./ship { Conflict, Container, Cover, Ship, clash, has_distinct_ids, is_taken }
 
 pub type Manifest {
-  pub readonly calls: Calls,
+  pub readonly calls: Calls,  // It has no ports if the plan has no `calls` line.
   pub readonly arriving: Ship,  // At the first call, so it has no loads.
-  // In the plan's order.
-  pub readonly boxes_and_loads: List<Container> = [],
-  names: Set<Text> = Set(),
+  pub readonly boxes_and_loads: List<Container> = [],  // In the plan's order.
+  load_ids: Set<Text> = Set(),
 }
   claim @arriving.containers == @boxes_and_loads.filter(container => container.origin is none)
   claim every container in @boxes_and_loads { @calls.can_carry(container) }
@@ -18,7 +18,8 @@ pub type Manifest {
     every cover in @arriving.covers { container.id != cover.name }
   }
   claim every name: Text {
-    @names.has(name) == is_taken(name, @boxes_and_loads, @arriving.covers)
+    @load_ids.has(name)
+      == any load in @boxes_and_loads { load.id == name and load.origin is not none }
   }
 
 pub fn Manifest.new(deck: Tier, take calls: Calls) -> Manifest {
@@ -36,9 +37,8 @@ pub fn Manifest.add_cover(edit self, cover: Cover) {
   claim @calls.ports == old @calls.ports and @arriving.deck == old @arriving.deck
   claim fails == is_taken(cover.name, old @boxes_and_loads, old @arriving.covers)
 
-  if @names.has(cover.name) { fail Conflict.repeated(cover.name) }
+  if @has_name(cover.name) { fail Conflict.repeated(cover.name) }
   @arriving.add_cover(cover)
-  @names.add(cover.name)
 }
 
 pub fn Manifest.add_container(edit self, take container: Container) {
@@ -54,9 +54,35 @@ pub fn Manifest.add_container(edit self, take container: Container) {
         clash(container.position, other.position, @arriving.deck)
       }))
 
-  if @names.has(container.id) { fail Conflict.repeated(container.id) }
+  // If there's no `calls` line, a load is refused for that, even if its id is taken too.
+  if @calls.ports.is_empty() { @calls.check_route(container) }
+  if @has_name(container.id) { fail Conflict.repeated(container.id) }
   @calls.check_route(container)
-  if container.origin is none { @arriving.add_container(container) }
-  @names.add(container.id)
+
+  if container.origin is none {
+    @arriving.add_container(container)
+  } else {
+    @load_ids.add(container.id)
+  }
+
   @boxes_and_loads.push(container)
 }
+
+fn Manifest.has_name(self, name: Str) -> Bool {
+  claim result == is_taken(name, @boxes_and_loads, @arriving.covers)
+
+  @load_ids.has(name) or @arriving.has_name(name)
+}
+
+pub fn Manifest.is_empty(self) -> Bool {
+  @boxes_and_loads.is_empty() and @arriving.covers.is_empty()
+}
+
+// The boxes and loads that lack a cover, in the plan's order.
+pub fn Manifest.uncovered(self) -> List<Container> {
+  claim result == @boxes_and_loads.filter(box => lacks_cover(box, @arriving.covers, @arriving.deck))
+
+  open_holds.uncovered(@boxes_and_loads, @arriving.covers, @arriving.deck)
+}
+
+pub fn Manifest.into_arriving(take self) -> Ship { @arriving }

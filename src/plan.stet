@@ -4,16 +4,12 @@ import unicode
 import ./calls { Calls, RouteMistake }
 import ./manifest { Manifest }
 import ./old_module { OldModule }
-import ./open_holds { lacks_cover }
 import ./piece { Piece }
 import ./position { Bay, Row, Tier, usual_deck }
 import ./ship { Container, Cover, Name, Ship }
 import ./voyage { Voyage }
 
 const highest_hold_tier = 49  // A `deck` line lifts this limit.
-
-// It's a voyage if it has a `calls` line.
-pub type Plan = ship(Ship) | voyage(Voyage)
 
 pub data BadLine { number: Int, reason: Text }
 pub data Empty {}
@@ -43,13 +39,10 @@ pub fn format(on_board: Ship) -> Text {
   text
 }
 
-pub fn parse(plan: Str) -> Plan {
+// A plan with no `calls` line is read as a voyage that has no calls, and so no loads.
+pub fn parse(plan: Str) -> Voyage {
   claim if succeeds {
-    match result {
-      :ship(on_board) => on_board.containers.size + on_board.covers.size > 0
-      :voyage(voyage) =>
-        voyage.manifest.boxes_and_loads.size + voyage.manifest.arriving.covers.size > 0
-    }
+    result.manifest.boxes_and_loads.size + result.manifest.arriving.covers.size > 0
   }
 
   lines = plan.trim_prefix("\u{feff}").lines()
@@ -60,58 +53,11 @@ pub fn parse(plan: Str) -> Plan {
   read_each(lines, (_, line) => read_calls(edit calls, line))
   keeps = find_keeps(lines)
 
-  parsed = match take calls {
-    some(given) => Plan.voyage(read_voyage(lines, deck, keeps, given))
-    none => Plan.ship(read_ship(lines, deck, keeps))
-  }
+  voyage = read_voyage(lines, deck, keeps, calls else Calls())
 
   // This is what comes from a pipe whose writer failed. A ship with no cargo still has covers.
-  if parsed.is_empty() { fail Empty {} }
-  parsed
-}
-
-fn Plan.is_empty(self) -> Bool {
-  match self {
-    :ship(on_board) => on_board.containers.is_empty() and on_board.covers.is_empty()
-    :voyage(voyage) =>
-      voyage.manifest.boxes_and_loads.is_empty() and voyage.manifest.arriving.covers.is_empty()
-  }
-}
-
-// The boxes and loads that lack a cover, in the plan's order.
-pub fn Plan.uncovered(self) -> List<Container> {
-  claim result == match self {
-    :ship(on_board) =>
-      on_board.containers.filter(box => lacks_cover(box, on_board.covers, on_board.deck))
-    :voyage(voyage) => voyage.manifest.boxes_and_loads.filter(box => {
-      lacks_cover(box, voyage.manifest.arriving.covers, voyage.manifest.arriving.deck)
-    })
-  }
-
-  match self {
-    :ship(on_board) => open_holds.uncovered(on_board.containers, on_board.covers, on_board.deck)
-    :voyage(voyage) => {
-      manifest = voyage.manifest
-      open_holds.uncovered(
-        manifest.boxes_and_loads, manifest.arriving.covers, manifest.arriving.deck,
-      )
-    }
-  }
-}
-
-fn read_ship(lines: [Str], deck: Tier?, keeps: KeepLines) -> Ship {
-  var on_board = Ship(deck else usual_deck)
-  read_each(lines, (_, line) => match take parse_piece(line, deck, keeps) {
-    some(:container(container)) => {
-      if container.origin is some(origin) { fail RouteMistake.not_a_call(origin) }
-      on_board.add_container(container)
-    }
-    some(:cover(cover)) => on_board.add_cover(cover)
-    none => {}
-  })
-
-  check_keeps(keeps, on_board.containers)
-  on_board
+  if voyage.manifest.is_empty() { fail Empty {} }
+  voyage
 }
 
 fn read_voyage(lines: [Str], deck: Tier?, keeps: KeepLines, take calls: Calls) -> Voyage {

@@ -206,8 +206,7 @@ test "no box or cover is dropped, however the lines end" (lines: [Line; 4]) {
 }
 
 test "a voyage's lines may come anywhere, and its boxes keep their order" {
-  parsed = parse("load w 020176 x far # wine\nbox T 020172 Y\n\tcalls  x y# z\ndeck 72")
-  :voyage(voyage) = parsed else panic("it has a calls line")
+  voyage = parse("load w 020176 x far # wine\nbox T 020172 Y\n\tcalls  x y# z\ndeck 72")
   place = Position { bay: 2, row: 1, tier: 76 }
   expect voyage.manifest.calls.ports == ["X", "Y"] and voyage.manifest.arriving.deck == 72
   expect voyage.manifest.boxes_and_loads == [
@@ -217,8 +216,8 @@ test "a voyage's lines may come anywhere, and its boxes keep their order" {
 }
 
 expect parse("calls X Y\ndeck 72") fails Empty {}
-expect parse("calls X\nload A 010182 X Y") is :voyage(_)
-expect parse("calls X\ncover H 02 01") is :voyage(_)
+expect parse("calls X\nload A 010182 X Y").manifest.calls.ports == ["X"]
+expect parse("calls X\ncover H 02 01").manifest.calls.ports == ["X"]
 
 test "a mistake in a voyage is reported with its line" {
   (line, reason) = each(
@@ -240,7 +239,7 @@ test "a mistake in a voyage is reported with its line" {
 test "a load at a tier from 50 to 79 needs a deck line" {
   plan = "calls X\nload A 0101{each(50, 79)} X ON"
   expect parse(plan) fails BadLine { number: 2, .. }
-  expect parse("{plan}\ndeck 80") is :voyage(_)
+  expect parse("{plan}\ndeck 80").manifest.calls.ports == ["X"]
 }
 
 test "mistakes come in the order of deck, calls, other lines, and loads that don't fit" {
@@ -263,8 +262,8 @@ test "keep lines may come anywhere, in capitals or not, and more than once" {
     + "\tkeep  c# refused\nkeep A"
   expect parse_ship(lines).containers.map(box => box.is_kept) == [true, false, true]
 
-  :voyage(voyage) =
-    parse("{lines}\nkeep d\nload D 010188 X Y\ncalls X Y") else panic("it has a calls line")
+  voyage = parse("{lines}\nkeep d\nload D 010188 X Y\ncalls X Y")
+  expect voyage.manifest.calls.ports == ["X", "Y"]
   expect voyage.manifest.boxes_and_loads.map(box => box.is_kept) == [true, false, true, true]
 }
 

@@ -157,6 +157,12 @@ pub fn Ship.new(deck: Tier) -> Ship {
   Ship { deck }
 }
 
+pub fn Ship.has_name(self, name: Str) -> Bool {
+  claim result == is_taken(name, @containers, @covers)
+
+  @names.has(name)
+}
+
 pub fn Ship.add_cover(edit self, take cover: Cover) {
   claim never panics
   claim @covers == if succeeds { old @covers + [cover] } else { old @covers }

@@ -40,6 +40,7 @@ pub fn small_ship(boxes: [SmallBox], covers: [SmallCover], deck: SmallDeck) -> S
 
 // Reads a plan that has no `calls` line.
 pub fn parse_ship(text: Str) -> Ship {
-  :ship(ship) = plan.parse(text) else panic("this plan isn't a voyage")
-  ship
+  manifest = plan.parse(text).manifest
+  expect manifest.calls.ports.is_empty()
+  manifest.arriving
 }

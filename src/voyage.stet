@@ -1,4 +1,5 @@
-// A manifest whose loads all fit, and the ship on each of its legs.
+// A manifest whose loads all fit, and the ship on each of its legs. A plan with no `calls` line is
+// a voyage with no calls, whose only leg is the ship as it arrives.
 import ./calls { Calls }
 import ./manifest { Manifest }
 import ./ship { Conflict, Container, Name, Ship, clash, has_distinct_ids }
@@ -77,6 +78,9 @@ fn kept_in_the_way(conflict: Conflict, calls: Calls, leg: Size) -> Name? {
 
   if calls.has_left(other.destination, leg) { other.id } else { none }
 }
+
+// The ship on the first leg, without the cost of stowing it again.
+pub fn Voyage.into_arriving(take self) -> Ship { @manifest.into_arriving() }
 
 // Its boxes are in the plan's order.
 pub fn Voyage.ship_on(self, leg: Size) -> Ship {
