@@ -3,7 +3,7 @@
 import ./calls { Calls }
 import ./open_holds { lacks_cover }
 import ./position { Tier }
-import ./ship { Conflict, Container, Cover, Ship, clash, has_distinct_ids, is_taken }
+import ./ship { Conflict, Container, Cover, Ship, are_marked, clash, has_distinct_ids, is_taken }
 
 pub type Manifest {
   pub readonly calls: Calls,  // It has no ports if the plan has no `calls` line.
@@ -66,6 +66,32 @@ pub fn Manifest.add_container(edit self, take container: Container) {
   }
 
   @boxes_and_loads.push(container)
+}
+
+// The boxes and loads that have these ids will never leave.
+pub fn Manifest.keep(edit self, ids: Set<Text>) {
+  claim are_marked(old @boxes_and_loads, @boxes_and_loads, ids)
+  claim @arriving.covers == old @arriving.covers
+  claim @calls.ports == old @calls.ports and @arriving.deck == old @arriving.deck
+
+  @arriving.keep(ids)
+  ship.mark_kept(edit @boxes_and_loads, ids)
+  proof arriving_boxes_are_marked(old @boxes_and_loads, @boxes_and_loads, ids)
+}
+
+// It makes no difference whether the loads are left out before marking, or after.
+proof fn arriving_boxes_are_marked(before: [Container], after: [Container], ids: Set<Text>) {
+  require are_marked(before, after, ids)
+
+  claim are_marked(
+    before.filter(box => box.origin is none),
+    after.filter(box => box.origin is none),
+    ids,
+  )
+
+  if before.size > 0 {
+    arriving_boxes_are_marked(before[..before.size - 1], after[..before.size - 1], ids)
+  }
 }
 
 fn Manifest.has_name(self, name: Str) -> Bool {

@@ -28,3 +28,13 @@ test "boxes, loads and covers share one set of names" {
   expect manifest.add_container(box(name, from: "HERE")) fails Conflict.repeated(_)
   expect manifest.add_cover(cover(name)) fails Conflict.repeated(_)
 }
+
+test "keeping marks just the boxes and loads that are named, on the ship too" {
+  var manifest = one_call()
+  manifest.add_container(box("KEPT"))
+  manifest.add_container(box("LOAD", from: "HERE"))
+  manifest.add_container(box("OTHER", tier: 84))
+  manifest.keep(Set.of<Text>(["LOAD", "KEPT", "NOBODY"]))
+  expect manifest.boxes_and_loads.map(container => container.is_kept) == [true, true, false]
+  expect manifest.arriving.containers == [box("KEPT", is_kept: true), box("OTHER", tier: 84)]
+}

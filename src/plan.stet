@@ -4,7 +4,6 @@ import unicode
 import ./calls { Calls, RouteMistake }
 import ./manifest { Manifest }
 import ./old_module { OldModule }
-import ./piece { Piece }
 import ./position { Bay, Row, Tier, usual_deck }
 import ./ship { Container, Cover, Name, Ship }
 import ./voyage { Voyage }
@@ -16,8 +15,16 @@ pub data Empty {}
 
 type Mistake { reason: Text }
 
-// The first `keep` line for each id, in the plan's order.
-type KeepLines = Map<Text, Int>
+// Each line is read in one of these turns, which its first word decides.
+type Turn = deck | calls | others
+
+// What the lines have listed, and the line numbers that a later step may have to blame. Both maps
+// go by a box's id, in the plan's order.
+type Listing {
+  manifest: Manifest,
+  load_lines: Map<Text, Int> = Map(),
+  first_keep_lines: Map<Text, Int> = Map(),
+}
 
 pub fn format(on_board: Ship) -> Text {
   var text = ""
@@ -47,47 +54,52 @@ pub fn parse(plan: Str) -> Voyage {
 
   lines = plan.trim_prefix("\u{feff}").lines()
 
-  // The other lines can't be judged without the deck and the calls, so those are read first.
-  var deck: Tier? = none, calls: Calls? = none
-  read_each(lines, (_, line) => read_deck(edit deck, line))
-  read_each(lines, (_, line) => read_calls(edit calls, line))
-  keeps = find_keeps(lines)
-
-  voyage = read_voyage(lines, deck, keeps, calls else Calls())
+  // A plan is refused at its first mistake, so these steps are the order of mistakes. The deck and
+  // the calls come first, since the other lines can't be judged without them. `read_each` has the
+  // order within a line.
+  deck = read_deck(lines)
+  calls = read_calls(lines)
+  var listing = read_others(lines, deck, calls)
+  listing.mark_kept_boxes()
+  voyage = listing.fit_loads()
 
   // This is what comes from a pipe whose writer failed. A ship with no cargo still has covers.
   if voyage.manifest.is_empty() { fail Empty {} }
   voyage
 }
 
-fn read_voyage(lines: [Str], deck: Tier?, keeps: KeepLines, take calls: Calls) -> Voyage {
-  var manifest = Manifest(deck else usual_deck, calls), load_lines = Map<Text, Int>()
-  read_each(lines, (number, line) => match take parse_piece(line, deck, keeps) {
-    some(:container(container)) => {
-      if container.origin is not none { load_lines[container.id] = number }
-      manifest.add_container(container)
-    }
-    some(:cover(cover)) => manifest.add_cover(cover)
-    none => {}
-  })
-
-  check_keeps(keeps, manifest.boxes_and_loads)
-  Voyage(manifest) catch misfit {
-    number = load_lines.get(misfit.load) else panic("each load has a line")
-    var reason = "{misfit.conflict}"
-    if misfit.kept is some(id) {
-      keep_line = keeps.get(id) else panic("each kept box has a 'keep' line")
-      reason.add(" (line {keep_line} keeps {id} on board)")
-    }
-
-    fail BadLine { number, reason }
-  }
-}
-
-fn read_each(lines: [Str], read_line: fn(Int, Str) fails Mistake | ship.Conflict | RouteMistake) {
+// Passes on the number and words of each line that's read in this turn, and blames that line for
+// any mistake in them.
+fn read_each(
+  lines: [Str],
+  turn: Turn,
+  read_words: fn(Int, [Str]) fails Mistake | ship.Conflict | RouteMistake,
+) {
+  var has_read_one = false
   for index, line in lines {
     number = index + 1
-    read_line(number, line) catch e {
+    (content, _comment) = line.cut('#')
+    first_word = content.words().first()
+    own_turn: Turn = match first_word {
+      some("deck") => :deck
+      some("calls") => :calls
+      else => :others
+    }
+
+    if own_turn == turn and turn != :others and has_read_one {
+      fail BadLine { number, reason: "a plan may only have one '{turn.name}' line" }
+    }
+
+    // A `deck` line of two words still gives its tier, so a break in it waits among the others.
+    break_turn = if own_turn == :deck and content.words().count() == 2 { :others } else { own_turn }
+    if break_turn == turn and has_stray_break(line) {
+      fail BadLine { number, reason: "lines have to end with LF or CR LF" }
+    }
+
+    if own_turn != turn or first_word is none { continue }
+
+    has_read_one = true
+    read_words(number, content.words().list()) catch e {
       reason = match e {
         Mistake(mistake) => mistake.reason
         ship.Conflict(conflict) => "{conflict}"
@@ -99,108 +111,94 @@ fn read_each(lines: [Str], read_line: fn(Int, Str) fails Mistake | ship.Conflict
   }
 }
 
-fn read_deck(edit deck: Tier?, line: Str) {
-  (content, _comment) = line.cut('#')
-  if content.words().first() != "deck" { return }
+// An editor may show a line with a break in it as several, and a comment on one would hide the
+// rest.
+fn has_stray_break(line: Str) -> Bool { unicode.trim(line).chars.any(is_line_break) }
 
-  if deck is not none {
-    fail Mistake { reason: "a plan may only have one 'deck' line" }
-  }
+fn is_line_break(char: Char) -> Bool { char is '\n'..='\r' | '\u{85}' | '\u{2028}' | '\u{2029}' }
 
-  [_, tier] = content.words().list() else {
-    check_line_breaks(line)  // If it has run into the next line, that's the thing to mend.
-    fail Mistake { reason: "expected 'deck TIER'" }
-  }
+fn read_deck(lines: [Str]) -> Tier? {
+  var deck: Tier? = none
+  read_each(lines, :deck, (_, words) => {
+    [_, tier] = words else fail Mistake { reason: "expected 'deck TIER'" }
+    deck = parse_tier(tier)
+  })
 
-  deck = parse_tier(tier)
+  deck
 }
 
-fn read_calls(edit calls: Calls?, line: Str) {
-  (content, _comment) = line.cut('#')
-  if content.words().first() != "calls" { return }
+fn read_calls(lines: [Str]) -> Calls {
+  var calls = Calls()
+  read_each(lines, :calls, (_, words) => {
+    if words.size < 2 { fail Mistake { reason: "expected 'calls PORT...'" } }
+    for word in words[1..] { calls.add(parse_name(word)) }
+  })
 
-  if calls is not none {
-    fail Mistake { reason: "a plan may only have one 'calls' line" }
-  }
-
-  check_line_breaks(line)  // If it has run into the next line, that line's words aren't ports.
-  words = content.words().list()
-  if words.size < 2 { fail Mistake { reason: "expected 'calls PORT...'" } }
-
-  var given = Calls()
-  for word in words[1..] { given.add(parse_name(word)) }
-  calls = given
+  calls
 }
 
-// This passes over a bad `keep` line, which parse_piece reports in its turn.
-fn find_keeps(lines: [Str]) -> KeepLines {
-  var keeps = KeepLines()
-  for index, line in lines {
-    (content, _comment) = line.cut('#')
-    if content.words().first() != "keep" { continue }
-
-    if content.words().list() is [_, word] and ship.read_name(word) is some(id) {
-      if not keeps.has(id) { keeps[id] = index + 1 }
+fn read_others(lines: [Str], deck: Tier?, take calls: Calls) -> Listing {
+  var listing = Listing { manifest: Manifest(deck else usual_deck, calls) }
+  read_each(lines, :others, (number, words) => match words {
+    ["cover", name, bays, rows] => listing.manifest.add_cover(parse_cover(name, bays, rows))
+    ["box", id, code, destination] => {
+      box = parse_box(id, code, destination)
+      check_tier(box, deck)
+      listing.manifest.add_container(box)
     }
-  }
+    ["load", id, code, origin, destination] => {
+      load = Container { ..parse_box(id, code, destination), origin: parse_name(origin) }
+      check_tier(load, deck)
+      listing.load_lines[load.id] = number
+      listing.manifest.add_container(load)
+    }
+    ["keep", id] => {
+      _ = listing.first_keep_lines.get_or_insert(parse_name(id), number)
+    }
+    else => fail Mistake {
+      reason: "expected 'box ID POSITION PORT' or 'cover NAME BAYS ROWS' or 'deck TIER' "
+        + "or 'calls PORT...' or 'load ID POSITION FROM TO' or 'keep ID'",
+    }
+  })
 
-  keeps
+  listing
 }
 
-fn check_keeps(keeps: KeepLines, containers: [Container]) {
-  found = Set.of(containers.filter(box => box.is_kept).map(box => box.id))
-  for id, number in keeps {
+fn Listing.mark_kept_boxes(edit self) {
+  @manifest.keep(Set.of(@first_keep_lines.keys()))
+
+  found = Set.of(@manifest.boxes_and_loads.filter(box => box.is_kept).map(box => box.id))
+  for id, number in @first_keep_lines {
     if not found.has(id) {
       fail BadLine { number, reason: "{id} isn't a box or a load, so it can't be kept" }
     }
   }
 }
 
-// Returns none for a line that's blank, or that has been read already.
-fn parse_piece(line: Str, deck: Tier?, keeps: KeepLines) -> Piece? {
-  check_line_breaks(line)
+fn Listing.fit_loads(take self) -> Voyage {
+  Voyage(take @manifest) catch misfit {
+    number = @load_lines.get(misfit.load) else panic("each load has a line")
+    var reason = "{misfit.conflict}"
+    if misfit.kept is some(id) {
+      keep_line = @first_keep_lines.get(id) else panic("each kept box has a 'keep' line")
+      reason.add(" (line {keep_line} keeps {id} on board)")
+    }
 
-  (content, _comment) = line.cut('#')
-  box = match content.words().list() {
-    [] | ["deck", _] | ["calls", ..] => return none
-    ["keep", id] => {
-      _ = parse_name(id)
-      return none
-    }
-    ["cover", name, bays, rows] => return :cover(parse_cover(name, bays, rows))
-    ["box", id, code, destination] => parse_box(id, code, destination)
-    ["load", id, code, origin, destination] => Container {
-      ..parse_box(id, code, destination),
-      origin: parse_name(origin),
-    }
-    else => fail Mistake {
-      reason: "expected 'box ID POSITION PORT' or 'cover NAME BAYS ROWS' or 'deck TIER' "
-        + "or 'calls PORT...' or 'load ID POSITION FROM TO' or 'keep ID'",
-    }
+    fail BadLine { number, reason }
   }
+}
 
+fn check_tier(box: Container, deck: Tier?) {
   if deck is none and needs_deck_line(box) {
     fail Mistake {
       reason: "tier {box.position.tier} is too high for a hold, so add a 'deck TIER' line "
         + "to say where the deck begins",
     }
   }
-
-  :container(Container { ..box, is_kept: keeps.has(box.id) })
 }
 
 // It's beneath the usual deck, but no hold is that deep.
 fn needs_deck_line(box: Container) -> Bool { highest_hold_tier < box.position.tier < usual_deck }
-
-// An editor may show a line with a break in it as several, and a comment on one would hide the
-// rest.
-fn check_line_breaks(line: Str) {
-  if unicode.trim(line).chars.any(is_line_break) {
-    fail Mistake { reason: "lines have to end with LF or CR LF" }
-  }
-}
-
-fn is_line_break(char: Char) -> Bool { char is '\n'..='\r' | '\u{85}' | '\u{2028}' | '\u{2029}' }
 
 fn parse_box(id: Str, code: Str, destination: Str) -> Container {
   place = OldModule.decode(code) catch e { fail Mistake { reason: e.message } }

@@ -22,6 +22,21 @@ pub data Container {
 
 pub fn Container.leaves_at(self, here: Str) -> Bool { @destination == here and not @is_kept }
 
+// Marks the boxes that have these ids as kept, and changes nothing else.
+pub fn mark_kept(edit boxes: List<Container>, ids: Set<Text>) {
+  claim are_marked(old boxes, boxes, ids)
+
+  for edit box in boxes {
+    if ids.has(box.id) { box.is_kept = true }
+  }
+}
+
+pub spec fn are_marked(before: [Container], after: [Container], ids: Set<Text>) -> Bool {
+  after.size == before.size and every i in 0..before.size {
+    after[i] == Container { ..before[i], is_kept: before[i].is_kept or ids.has(before[i].id) }
+  }
+}
+
 pub Container is Shown {
   fn text(self) -> Text { "{@id} at {@position}" }
 }
@@ -193,6 +208,13 @@ pub fn Ship.add_container(edit self, take container: Container) {
 
   @names.add(container.id)
   @containers.push(container)
+}
+
+pub fn Ship.keep(edit self, ids: Set<Text>) {
+  claim are_marked(old @containers, @containers, ids)
+  claim @covers == old @covers and @deck == old @deck
+
+  mark_kept(edit @containers, ids)
 }
 
 fn occupy(edit occupants: Map<(Column, Tier), Size>, place: Position, index: Size) {
