@@ -34,7 +34,7 @@ pub fn Call.of_voyage(voyage: Voyage, index: Size) -> Call {
   claim is_call_of(result, voyage, index)
 
   here = voyage.manifest.calls.ports[index]
-  has_loads = voyage.manifest.boxes_and_loads.any(container => container.origin == here)
+  has_loads = voyage.manifest.boxes_and_loads().any(container => container.origin == here)
   Call {
     here,
     arriving: voyage.ship_on(index),
@@ -46,7 +46,7 @@ pub spec fn is_call_of(call: Call, voyage: Voyage, index: Size) -> Bool {
   voyage.manifest.calls.ports.get(index) == call.here
     and voyage.has_on_leg(call.arriving, index)
     and (call.sailing is none)
-      == voyage.manifest.boxes_and_loads.all(box => box.origin != call.here)
+      == voyage.manifest.boxes_and_loads().all(box => box.origin != call.here)
     and if call.sailing is some(sailing) { voyage.has_on_leg(sailing, index + 1) }
 }
 

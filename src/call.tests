@@ -13,7 +13,7 @@ test "a call lifts just what stays and is over a load, leaving cargo or another 
     bill = call.bill()
     leaving =
       call.arriving.containers.filter(box => box.destination == call.here and not box.is_kept)
-    loads = voyage.manifest.boxes_and_loads.filter(box => box.origin == call.here)
+    loads = voyage.manifest.boxes_and_loads().filter(box => box.origin == call.here)
     expect bill.unloading.cargo == leaving and bill.loading.cargo == loads
 
     billed =

@@ -168,7 +168,7 @@ test "at a call, Go bills just what stays straight above leaving cargo or a load
     leaving =
       call.arriving.containers.filter(box => box.destination == call.here and not box.is_kept)
     straight_above = call.arriving.containers.filter(
-      upper => not leaving.has(upper) and voyage.manifest.boxes_and_loads.any(lower => {
+      upper => not leaving.has(upper) and voyage.manifest.boxes_and_loads().any(lower => {
         (leaving.has(lower) or lower.origin == call.here)
           and lower.position.bay == upper.position.bay
           and lower.position.row == upper.position.row

@@ -84,7 +84,7 @@ fn CallOptions.call_in(self, take voyage: Voyage) -> Call {
 spec fn can_be_meant(here: Name, voyage: Voyage) -> Bool {
   if voyage.manifest.calls.ports.size > 0 { return voyage.manifest.calls.ports.has(here) }
 
-  boxes = voyage.manifest.boxes_and_loads
+  boxes = voyage.manifest.boxes_and_loads()
   boxes.size == 0 or any box in boxes { box.destination == here }
 }
 
@@ -138,7 +138,7 @@ fn bill_voyage(voyage: Voyage) -> Text {
   }
 
   still_on_board = voyage.containers_on(last_leg).size
-  report.voyage(tallies, still_on_board, log.repeats(voyage.manifest.boxes_and_loads))
+  report.voyage(tallies, still_on_board, log.repeats(voyage.manifest.boxes_and_loads()))
 }
 
 fn run(command: Command) {

@@ -13,7 +13,7 @@ test "loads are listed among the boxes, but take no place on the ship as it arri
   manifest.add_container(box("LAST", from: "HERE"))
   expect manifest.add_container(box("SECOND")) fails Conflict.same_place(_, _)
   expect manifest.add_container(box("LOST", from: "FAR")) fails RouteMistake.not_a_call("FAR")
-  expect manifest.boxes_and_loads.map(container => container.id) == ["FIRST", "BOX", "LAST"]
+  expect manifest.boxes_and_loads().map(container => container.id) == ["FIRST", "BOX", "LAST"]
   expect manifest.arriving.containers == [box("BOX")]
 }
 
@@ -35,6 +35,6 @@ test "keeping marks just the boxes and loads that are named, on the ship too" {
   manifest.add_container(box("LOAD", from: "HERE"))
   manifest.add_container(box("OTHER", tier: 84))
   manifest.keep(Set.of<Text>(["LOAD", "KEPT", "NOBODY"]))
-  expect manifest.boxes_and_loads.map(container => container.is_kept) == [true, true, false]
+  expect manifest.boxes_and_loads().map(container => container.is_kept) == [true, true, false]
   expect manifest.arriving.containers == [box("KEPT", is_kept: true), box("OTHER", tier: 84)]
 }

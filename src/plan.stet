@@ -49,7 +49,7 @@ pub fn format(on_board: Ship) -> Text {
 // A plan with no `calls` line is read as a voyage that has no calls, and so no loads.
 pub fn parse(plan: Str) -> Voyage {
   claim if succeeds {
-    result.manifest.boxes_and_loads.size + result.manifest.arriving.covers.size > 0
+    result.manifest.boxes_and_loads().size + result.manifest.arriving.covers.size > 0
   }
 
   lines = plan.trim_prefix("\u{feff}").lines()
@@ -167,7 +167,8 @@ fn read_others(lines: [Str], deck: Tier?, take calls: Calls) -> Listing {
 fn Listing.mark_kept_boxes(edit self) {
   @manifest.keep(Set.of(@first_keep_lines.keys()))
 
-  found = Set.of(@manifest.boxes_and_loads.filter(box => box.is_kept).map(box => box.id))
+  found =
+    Set.of(@manifest.boxes_and_loads().filter_map(box => if box.is_kept { box.id } else { none }))
   for id, number in @first_keep_lines {
     if not found.has(id) {
       fail BadLine { number, reason: "{id} isn't a box or a load, so it can't be kept" }

@@ -209,7 +209,7 @@ test "a voyage's lines may come anywhere, and its boxes keep their order" {
   voyage = parse("load w 020176 x far # wine\nbox T 020172 Y\n\tcalls  x y# z\ndeck 72")
   place = Position { bay: 2, row: 1, tier: 76 }
   expect voyage.manifest.calls.ports == ["X", "Y"] and voyage.manifest.arriving.deck == 72
-  expect voyage.manifest.boxes_and_loads == [
+  expect voyage.manifest.boxes_and_loads() == [
     Container { id: "W", position: place, destination: "FAR", origin: "X" },
     Container { id: "T", position: Position { ..place, tier: 72 }, destination: "Y" },
   ]
@@ -264,7 +264,7 @@ test "keep lines may come anywhere, in capitals or not, and more than once" {
 
   voyage = parse("{lines}\nkeep d\nload D 010188 X Y\ncalls X Y")
   expect voyage.manifest.calls.ports == ["X", "Y"]
-  expect voyage.manifest.boxes_and_loads.map(box => box.is_kept) == [true, false, true, true]
+  expect voyage.manifest.boxes_and_loads().map(box => box.is_kept) == [true, false, true, true]
 }
 
 test "a bad keep line is reported in its turn" {

@@ -12,8 +12,8 @@ pub data Misfit { load: Name, conflict: Conflict, kept: Name? }
 
 // No two boxes that are on board on that leg clash.
 spec fn fits_on(manifest: Manifest, leg: Size) -> Bool {
-  every a in manifest.boxes_and_loads {
-    every b in manifest.boxes_and_loads {
+  every a in manifest.boxes_and_loads() {
+    every b in manifest.boxes_and_loads() {
       if a != b and manifest.calls.is_aboard(a, leg) and manifest.calls.is_aboard(b, leg) {
         not clash(a.position, b.position, manifest.arriving.deck)
       }
@@ -43,10 +43,10 @@ fn check_loads(manifest: Manifest, index: Size) {
   claim succeeds == fits_on(manifest, index + 1)
 
   calls = manifest.calls
-  loads = manifest.boxes_and_loads.filter(container => container.origin == calls.ports[index])
+  loads = manifest.boxes_and_loads().filter(container => container.origin == calls.ports[index])
   if loads.is_empty() { return }
 
-  staying = manifest.boxes_and_loads.filter(container => {
+  staying = manifest.boxes_and_loads().filter(container => {
     calls.is_aboard(container, index) and calls.is_aboard(container, index + 1)
   })
 
@@ -56,10 +56,10 @@ fn check_loads(manifest: Manifest, index: Size) {
     invariant on_board.covers == manifest.arriving.covers
       and on_board.deck == manifest.arriving.deck
 
-    prove manifest.boxes_and_loads.has(load) and calls.is_aboard(load, index + 1)
+    prove manifest.boxes_and_loads().has(load) and calls.is_aboard(load, index + 1)
     prove every other in on_board.containers {
       other.id != load.id
-        and manifest.boxes_and_loads.has(other)
+        and manifest.boxes_and_loads().has(other)
         and calls.is_aboard(other, index + 1)
     }
 
@@ -96,17 +96,17 @@ pub spec fn Voyage.has_on_leg(self, on_board: Ship, leg: Size) -> Bool {
   on_board.deck == @manifest.arriving.deck
     and on_board.covers == @manifest.arriving.covers
     and on_board.containers
-      == @manifest.boxes_and_loads.filter(container => @manifest.calls.is_aboard(container, leg))
+      == @manifest.boxes_and_loads().filter(container => @manifest.calls.is_aboard(container, leg))
 }
 
 pub fn Voyage.containers_on(self, leg: Size) -> List<Container> {
-  @manifest.boxes_and_loads.filter(container => @manifest.calls.is_aboard(container, leg))
+  @manifest.boxes_and_loads().filter(container => @manifest.calls.is_aboard(container, leg))
 }
 
 fn stow(manifest: Manifest, containers: [Container], leg: Size) -> Ship {
   proved require fits_on(manifest, leg), has_distinct_ids(containers)
   proved require every container in containers {
-    manifest.boxes_and_loads.has(container) and manifest.calls.is_aboard(container, leg)
+    manifest.boxes_and_loads().has(container) and manifest.calls.is_aboard(container, leg)
   }
 
   claim never panics

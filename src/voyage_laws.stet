@@ -15,7 +15,7 @@ pub proof fn a_box_is_on_board_from_its_start_until_its_port(
 
   spec behind = voyage.manifest.calls.ports[..leg]
   claim ship.containers.has(box)
-    == (voyage.manifest.boxes_and_loads.has(box)
+    == (voyage.manifest.boxes_and_loads().has(box)
       and (box.origin is none or any name in behind { box.origin == name })
       and (box.is_kept or not behind.has(box.destination)))
 }
@@ -29,11 +29,11 @@ pub proof fn a_box_is_moved_just_at_its_own_ports(
   require is_call_of(call, voyage, index)
 
   claim call.bill().unloading.cargo.has(box)
-    == (voyage.manifest.boxes_and_loads.has(box)
+    == (voyage.manifest.boxes_and_loads().has(box)
       and box.destination == call.here
       and not box.is_kept)
   claim call.bill().loading.cargo.has(box)
-    == (voyage.manifest.boxes_and_loads.has(box) and box.origin == call.here)
+    == (voyage.manifest.boxes_and_loads().has(box) and box.origin == call.here)
 }
 
 pub proof fn no_box_leaves_twice(
@@ -52,7 +52,7 @@ pub proof fn no_box_leaves_twice(
 
 pub proof fn only_boxes_kept_or_for_no_call_are_left_on_board(voyage: Voyage, box: Container) {
   claim voyage.containers_on(voyage.manifest.calls.ports.size).has(box)
-    == (voyage.manifest.boxes_and_loads.has(box)
+    == (voyage.manifest.boxes_and_loads().has(box)
       and (box.is_kept or not voyage.manifest.calls.ports.has(box.destination)))
 }
 
@@ -72,7 +72,7 @@ pub proof fn a_kept_box_is_listed_just_at_its_own_port(
   require is_call_of(call, voyage, index)
 
   claim call.kept().has(box)
-    == (voyage.manifest.boxes_and_loads.has(box) and box.destination == call.here and box.is_kept)
+    == (voyage.manifest.boxes_and_loads().has(box) and box.destination == call.here and box.is_kept)
 }
 
 pub proof fn a_restow_both_arrives_and_sails(
@@ -90,7 +90,12 @@ pub proof fn a_restow_both_arrives_and_sails(
 spec fn is_moved_voyage(voyage: Voyage, moved: Voyage) -> Bool {
   moved.manifest.calls.ports == voyage.manifest.calls.ports
     and moved.manifest.arriving.covers == voyage.manifest.arriving.covers
-    and are_moved(voyage, voyage.manifest.boxes_and_loads, moved, moved.manifest.boxes_and_loads)
+    and are_moved(
+      voyage,
+      voyage.manifest.boxes_and_loads(),
+      moved,
+      moved.manifest.boxes_and_loads(),
+    )
 }
 
 spec fn are_moved(
@@ -123,13 +128,17 @@ pub proof fn moving_the_deck_moves_each_call(
   claim is_moved_call(call, moved_call)
 
   legs_are_moved(
-    voyage, voyage.manifest.boxes_and_loads, moved, moved.manifest.boxes_and_loads, index,
+    voyage,
+    voyage.manifest.boxes_and_loads(),
+    moved,
+    moved.manifest.boxes_and_loads(),
+    index,
   )
   legs_are_moved(
     voyage,
-    voyage.manifest.boxes_and_loads,
+    voyage.manifest.boxes_and_loads(),
     moved,
-    moved.manifest.boxes_and_loads,
+    moved.manifest.boxes_and_loads(),
     index + 1,
   )
 }
