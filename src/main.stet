@@ -5,6 +5,7 @@ import ./call { Call }
 import ./compare
 import ./made_up { Design }
 import ./plan
+import ./port_choice { WrongPort }
 import ./repeats { RestowLog }
 import ./report
 import ./ship { Name }
@@ -57,36 +58,6 @@ type ShipCount = u32 where it >= 1
 type PortName = Text where ship.read_name(it) is not none, "may only have letters, digits, - and _"
 
 fn CallOptions.port_name(self) -> Name { ship.read_name(@here) else panic("a PortName is a name") }
-
-fn CallOptions.call_in(self, take voyage: Voyage) -> Call {
-  claim succeeds == can_be_meant(@port_name(), voyage)
-  claim if succeeds { result.here == @port_name() }
-
-  here = @port_name()
-  if not voyage.manifest.calls.ports.is_empty() {
-    index = voyage.manifest.calls.find(here)
-      else fail cli.invalid("restows", "--port {here} isn't in the plan's 'calls' line")
-    return Call.of_voyage(voyage, index)
-  }
-
-  boxes = voyage.manifest.arriving.containers
-  if not boxes.is_empty() and boxes.all(box => box.destination != here) {
-    fail cli.invalid(
-      "restows",
-      "no box is for --port {here}, so add a 'calls PORT...' line if it's really meant",
-    )
-  }
-
-  Call(voyage.into_arriving(), here)
-}
-
-// A port that the plan gives no reason to call at is likely to be mistyped.
-spec fn can_be_meant(here: Name, voyage: Voyage) -> Bool {
-  if voyage.manifest.calls.ports.size > 0 { return voyage.manifest.calls.ports.has(here) }
-
-  boxes = voyage.manifest.boxes_and_loads()
-  boxes.size == 0 or any box in boxes { box.destination == here }
-}
 
 fn read_plan(file: cli.FileOrDash) -> Voyage {
   // A stray byte does no harm in a comment, and anywhere else its line is refused.
@@ -153,11 +124,11 @@ fn run(command: Command) {
 
   match command {
     :count(options) => print_bill(options.plan, voyage => {
-      call = options.call_in(voyage)
+      call = port_choice.call_at(voyage, options.port_name())
       report.restows(call.bill(), call.here) + report.kept(call.kept())
     })
     :compare(options, detail) => print_bill(options.plan, voyage => {
-      call = options.call_in(voyage)
+      call = port_choice.call_at(voyage, options.port_name())
       traced = report.comparison(compare.both_counts(call), call.here, detail.names_all)
       traced + report.kept(call.kept())
     })
@@ -175,6 +146,14 @@ fn main() -> u8 {
         io.report(1, "restows: line {line.number}: {system.unquoted_line(line.reason)}")
       plan.Empty(_) => io.report(1, "restows: the plan is empty")
       NoCalls(_) => io.report(1, "restows: add a 'calls PORT...' line to say where the ship calls")
+      WrongPort(:not_a_call(here)) =>
+        cli.report(cli.invalid("restows", "--port {here} isn't in the plan's 'calls' line"))
+      WrongPort(:has_no_box(here)) => cli.report(
+        cli.invalid(
+          "restows",
+          "no box is for --port {here}, so add a 'calls PORT...' line if it's really meant",
+        )
+      )
       cli.Error(error) => cli.report(error)
       io.Error(reason) => io.report(2, "restows: {reason}")
     }
