@@ -11,6 +11,13 @@ pub type Comparison {
 }
   claim every container in @extra { @bill.restows.has(container) }
 
+// A comparison's figures, which can be kept for a table without its lists.
+pub data Counts { covers: Size, old_count: Size, new_count: Size }
+
+pub fn Comparison.counts(self) -> Counts {
+  Counts { covers: @bill.covers.size, old_count: @old_count, new_count: @bill.restows.size }
+}
+
 pub fn both_counts(call: Call) -> Comparison {
   claim result.bill == call.bill()
   claim has_distinct_ids(result.extra)

@@ -1,14 +1,14 @@
 import cli
 import io
 import system
-import ./call { Call }
 import ./compare
 import ./made_up { Design }
 import ./plan
 import ./port_choice { WrongPort }
-import ./repeats { RestowLog }
 import ./report
+import ./sailing { NoCalls }
 import ./ship { Name }
+import ./trial { PastLastSeed }
 import ./voyage { Voyage }
 
 // Counts the containers that have to be lifted aside to unload and load a ship.
@@ -53,7 +53,6 @@ Detail is cli.Cli { names_all as "--all" }
 CallOptions is cli.Cli { plan as "PLAN", here as "--port PORT" }
 VoyageOptions is cli.Cli { plan as "PLAN" }
 
-type NoCalls {}
 type ShipCount = u32 where it >= 1
 type PortName = Text where ship.read_name(it) is not none, "may only have letters, digits, - and _"
 
@@ -76,40 +75,15 @@ fn Shipyard.design(self) -> Design {
   Design { bays: @bays, rows: @rows, tiers: @tiers, is_plain: @is_plain }
 }
 
-fn run_trial(trial: Trial, yard: Shipyard, detail: Detail) {
-  last_seed = Int(yard.seed) + trial.ships - 1
-  if last_seed > u32.max_value() {
-    fail cli.invalid("restows", "--ships counts past the last seed, which is {u32.max_value()}")
-  }
-
-  var tallies = List<report.Tally>()
-  for seed in Int(yard.seed)..=last_seed {
-    call = Call(made_up.make_ship(yard.design(), seed), made_up.first_port)
-    compared = compare.both_counts(call)
-    tallies.push(report.Tally("{seed}", call, compared))
-    if trial.shows_traces or detail.names_all {
+fn print_trial(options: Trial, yard: Shipyard, detail: Detail) {
+  tallies = trial.run(yard.design(), yard.seed, options.ships, (seed, compared) => {
+    if options.shows_traces or detail.names_all {
       traced = report.comparison(compared, made_up.first_port, detail.names_all)
       io.write_stdout("Seed {seed} at {traced}\n")
     }
-  }
+  })
 
-  io.write_stdout(report.trial(tallies))
-}
-
-fn bill_voyage(voyage: Voyage) -> Text {
-  last_leg = voyage.manifest.calls.ports.size
-  if last_leg == 0 { fail NoCalls {} }
-
-  var tallies = List<report.Tally>(), log = RestowLog()
-  for index in 0..last_leg {
-    call = Call.of_voyage(voyage, index)
-    compared = compare.both_counts(call)
-    tallies.push(report.Tally(call.here, call, compared))
-    log.add(call.here, compared.bill.restows)
-  }
-
-  still_on_board = voyage.containers_on(last_leg).size
-  report.voyage(tallies, still_on_board, log.repeats(voyage.manifest.boxes_and_loads()))
+  io.write_stdout(report.trial_table(tallies))
 }
 
 fn run(command: Command) {
@@ -132,11 +106,14 @@ fn run(command: Command) {
       traced = report.comparison(compare.both_counts(call), call.here, detail.names_all)
       traced + report.kept(call.kept())
     })
-    :voyage(options) => print_bill(options.plan, voyage => bill_voyage(voyage))
+    :voyage(options) =>
+      print_bill(options.plan, voyage => report.voyage_table(sailing.sail(voyage)))
     :make(yard) => io.write_stdout(plan.format(made_up.make_ship(yard.design(), yard.seed)))
-    :trial(trial, yard, detail) => run_trial(trial, yard, detail)
+    :trial(options, yard, detail) => print_trial(options, yard, detail)
   }
 }
+
+fn wrong_option(message: LogLine) -> u8 { cli.report(cli.invalid("restows", message)) }
 
 fn main() -> u8 {
   command = cli.read<Command>("restows") catch e { return cli.report(e) }
@@ -146,15 +123,12 @@ fn main() -> u8 {
         io.report(1, "restows: line {line.number}: {system.unquoted_line(line.reason)}")
       plan.Empty(_) => io.report(1, "restows: the plan is empty")
       NoCalls(_) => io.report(1, "restows: add a 'calls PORT...' line to say where the ship calls")
-      WrongPort(:not_a_call(here)) =>
-        cli.report(cli.invalid("restows", "--port {here} isn't in the plan's 'calls' line"))
-      WrongPort(:has_no_box(here)) => cli.report(
-        cli.invalid(
-          "restows",
-          "no box is for --port {here}, so add a 'calls PORT...' line if it's really meant",
-        )
+      WrongPort(:not_a_call(here)) => wrong_option("--port {here} isn't in the plan's 'calls' line")
+      WrongPort(:has_no_box(here)) => wrong_option(
+        "no box is for --port {here}, so add a 'calls PORT...' line if it's really meant"
       )
-      cli.Error(error) => cli.report(error)
+      PastLastSeed(_) =>
+        wrong_option("--ships counts past the last seed, which is {u32.max_value()}")
       io.Error(reason) => io.report(2, "restows: {reason}")
     }
   }

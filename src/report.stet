@@ -1,10 +1,11 @@
 // The text that the commands print.
 import unicode
-import ./call { Bill, Call }
-import ./compare { Comparison }
-import ./repeats { Repeat }
+import ./call { Bill }
+import ./compare { Comparison, Counts }
+import ./sailing { VoyageTally }
 import ./ship { Container }
 import ./tracing { Route, Tracer }
+import ./trial { ShipTally }
 
 // A cover can be over dozens of containers, which would be repeated for each box on it.
 const cargo_per_line = 3
@@ -69,61 +70,56 @@ pub fn warning(uncovered: [Container]) -> Text? {
   "warning: hold boxes with no cover: {uncovered.size.with_commas()}, first {first}"
 }
 
-// A line of a table, for one ship of a trial or one call of a voyage.
-pub data Tally {
-  label: Text,
-  on_board: Int,
-  leaving: Int,
-  loading: Int,
-  covers: Int,
-  old_count: Int,
-  new_count: Int,
+pub fn trial_table(ships: [ShipTally]) -> Text {
+  boxes: List<Figures> = [
+    Figures { heading: "On board", values: ships.map(tally => tally.on_board) },
+    Figures { heading: "Leaving", values: ships.map(tally => tally.leaving) },
+  ]
+  counts = count_columns(ships.map(tally => tally.counts))
+  tabulate("Seed", ships.map(tally => "{tally.seed}"), boxes + counts)
 }
 
-pub fn Tally.new(take label: Text, call: Call, compared: Comparison) -> Tally {
-  Tally {
-    label,
-    on_board: call.arriving.containers.size,
-    leaving: compared.bill.unloading.cargo.size,
-    loading: compared.bill.loading.cargo.size,
-    covers: compared.bill.covers.size,
-    old_count: compared.old_count,
-    new_count: compared.bill.restows.size,
-  }
-}
-
-pub fn trial(tallies: [Tally]) -> Text {
-  tabulate(["Seed", "On board", "Leaving"], tallies, tally => (tally.on_board, tally.leaving))
-}
-
-pub fn voyage(tallies: [Tally], still_on_board: Size, repeats: [Repeat]) -> Text {
-  var text =
-    tabulate(["Port", "Leaving", "Loading"], tallies, tally => (tally.leaving, tally.loading))
-  text.add("Still on board: {still_on_board.with_commas()}\n")
-  text.add("Restowed more than once: {repeats.size.with_commas()}\n")
-  for repeat in repeats {
+pub fn voyage_table(sailed: VoyageTally) -> Text {
+  boxes: List<Figures> = [
+    Figures { heading: "Leaving", values: sailed.calls.map(tally => tally.leaving) },
+    Figures { heading: "Loading", values: sailed.calls.map(tally => tally.loading) },
+  ]
+  counts = count_columns(sailed.calls.map(tally => tally.counts))
+  var text = tabulate("Port", sailed.calls.map(tally => "{tally.here}"), boxes + counts)
+  text.add("Still on board: {sailed.still_on_board.with_commas()}\n")
+  text.add("Restowed more than once: {sailed.repeats.size.with_commas()}\n")
+  for repeat in sailed.repeats {
     text.add("  {repeat.container}: {repeat.ports.join(", ")}\n")
   }
 
   text
 }
 
-// The tables differ in their first three columns, which are the label and two counts of boxes.
-fn tabulate(headings: List<Text>, tallies: [Tally], boxes: fn(Tally) -> (Int, Int)) -> Text {
-  var rows: List<List<Text>> = [headings + ["Covers", "Old", "New", "Extra"]]
-  for tally in tallies { rows.push(total_row(tally.label, [tally], boxes)) }
-  rows.push(total_row("Total", tallies, boxes))
-  unicode.format_table(rows, [:left, :right, :right, :right, :right, :right, :right])
+// A column of a table, with a value for each row.
+data Figures { heading: Text, values: List<Int> }
+
+fn count_columns(rows: [Counts]) -> List<Figures> {
+  [
+    Figures { heading: "Covers", values: rows.map(row => row.covers) },
+    Figures { heading: "Old", values: rows.map(row => row.old_count) },
+    Figures { heading: "New", values: rows.map(row => row.new_count) },
+    Figures { heading: "Extra", values: rows.map(row => row.new_count - row.old_count) },
+  ]
 }
 
-fn total_row(label: Str, tallies: [Tally], boxes: fn(Tally) -> (Int, Int)) -> List<Text> {
-  [
-    label,
-    tallies.sum(tally => boxes(tally).0).with_commas(),
-    tallies.sum(tally => boxes(tally).1).with_commas(),
-    tallies.sum(tally => tally.covers).with_commas(),
-    tallies.sum(tally => tally.old_count).with_commas(),
-    tallies.sum(tally => tally.new_count).with_commas(),
-    tallies.sum(tally => tally.new_count - tally.old_count).with_commas(),
-  ]
+// There's a row for each label, and then one of totals.
+fn tabulate(label_heading: Str, labels: [Text], columns: [Figures]) -> Text {
+  var rows: List<List<Text>> = [cells(label_heading, columns, column => column.heading)]
+  for index, label in labels {
+    rows.push(cells(label, columns, column => column.values[index].with_commas()))
+  }
+
+  rows.push(cells("Total", columns, column => column.values.sum().with_commas()))
+  unicode.format_table(rows, [unicode.Align.left] + columns.map(_ => unicode.Align.right))
+}
+
+fn cells(label: Str, columns: [Figures], cell: fn(Figures) -> Text) -> List<Text> {
+  var row: List<Text> = [label]
+  for column in columns { row.push(cell(column)) }
+  row
 }
