@@ -101,14 +101,14 @@ A second call at a port needs another name, such as NLRTM-2.
 Covers have no limit on their size or number, but huge ones can make `compare` take minutes.
 
 ## What is proved
-The proofs hold for every ship, deck and port, and at each call of a voyage. Here *cargo* means the boxes that leave or load at the port. One thing *blocks* another if it's over it, or over something that blocks it.
+The proofs hold for every ship, deck and port, and at each call of a voyage. Here *cargo* means the boxes that leave at the port, on the ship as it arrives, and those that load, on the ship as it sails. One thing *blocks* another if it's over it, or over something that blocks it.
 
 - **The bill follows the rule.** A cover, or a container that stays, is lifted exactly when it blocks some cargo, so nothing is left in the way and no lift is needless. Nothing is counted twice, and cargo is never a restow. Moving the deck and its boxes up or down together, with the hold still beneath them, changes no lift.
 - **The new count bills all that the old rule does,** which is each box that stays and is straight above cargo. They agree on any deck stack of equal lengths whose own hatch stays shut, and so on the whole ship if all the cargo is on deck and no deck stack mixes lengths. The extra lifts are exactly the restows that aren't in the old count's list.
 - **Every restow has a trace,** which finds all the cargo that it blocks, once each, and nothing else. Each step is on board and over the next, and no route has fewer steps.
-- **No box is lost or made up.** Each is on board from its start until its own port, or to the end if it's kept or its port isn't a call. It's counted as loading or leaving only where it does so, and is only billed where it both arrives and sails.
+- **No box is lost or made up.** Each is on board from its start until its own port, or to the end if it's kept or its port isn't a call. It's counted as loading or leaving exactly where it does so, and is only billed where it both arrives and sails.
 - **A kept box never leaves.** No trace ends at it as leaving cargo, and nothing is lifted only to unload it. A port's list of kept boxes has exactly those for that port, once each.
-- **What a plan lists is added as given, and is refused only for a reason.** A box, load or cover is refused exactly when its name is taken, it clashes with a box that's on board at the same time, or it's a load that doesn't come aboard at a call or is for that call or an earlier one. A call is refused exactly when it's a repeat.
+- **What a plan lists is added as given, and is refused only for a reason.** Once its line has been read, a box, load or cover is refused exactly when its name is taken, it clashes with a box that's on board at the same time, or it's a load that doesn't come aboard at a call or is for that call or an earlier one. A call is refused exactly when it's a repeat.
 - **The warning comes with a bill exactly when a box in the hold lacks a cover,** and exactly those boxes are found. A command that fails prints no warning.
 - **A port is accepted exactly when it's a call** or, with no `calls` line, when the plan has a box for it or no boxes at all.
 
@@ -116,7 +116,7 @@ The proofs begin once a plan's words have been read into a deck, calls, boxes, l
 
 Adding a box, load or cover, checking that loads fit, finding what's on board at a call, the new count and the search for a trace are proved never to panic. The other proofs say that an answer is right if one is given.
 
-Three things are checked on every run instead, and the command stops if one fails. Each position from Go has to be in range. The old count may bill no container twice, and none that the new one doesn't, so it and the extra lifts add up to the new count. A plan has to have a box, a load or a cover, and it's proved that reading one can't skip that check.
+Three things are checked as the program runs, and the command stops if one fails. Each position from Go has to be in range. Wherever the old count is run, it may bill no container twice, and none that the new one doesn't, so it and the extra lifts add up to the new count. A plan has to have a box, a load or a cover, and it's proved that reading one can't skip that check.
 
 ## What is only tested
 - The Go code gets the right containers, takes no kept box for leaving cargo, follows the old rule and decodes positions correctly.
